@@ -1,0 +1,120 @@
+// A bump arena, which hands out blocks of one region by advancing through chunks of it.
+
+pub module
+
+// A chunk starts with its own size, so that the chunks can be listed. Blocks have no headers.
+pub const chunk_header_size = 8
+
+// A block's offset in the region is a multiple of its alignment.
+pub type Alignment = Int where it.is_power_of_two()
+
+// A part of the region. It's plain data, so its offset and size can be stored in another block.
+pub data Block { offset: Size, size: Size }
+
+pub data Options {
+  // The size of an ordinary chunk, including its header.
+  chunk_size: Size = 4096,
+}
+
+// The request that the region had no room for.
+pub data OutOfSpace { size: Size, alignment: Alignment }
+
+OutOfSpace is Shown {
+  fn text(self) -> Text {
+    "the arena has no room for {@size.with_noun("byte", "bytes")} aligned to {@alignment}"
+  }
+}
+
+pub type Arena {
+  region: List<u8>,
+  chunk_size: Size,
+
+  // The open chunk is free from cursor up to limit.
+  cursor: Size = 0,
+  limit: Size = 0,
+
+  // Chunks cover the region up to here.
+  frontier: Size = 0,
+}
+
+pub fn Arena.new(region_size: Size, options: Options = Options {}) -> Arena {
+  Arena { region: List.filled(region_size, u8(0)), chunk_size: options.chunk_size }
+}
+
+// Reserves a block, without clearing its bytes. A refusal changes nothing.
+pub fn Arena.allocate(edit self, size: Size, alignment: Alignment = 1) -> Block fails OutOfSpace {
+  if size == 0 { return Block { offset: 0, size } }
+
+  var offset = align_up(@cursor, alignment)
+  if offset + size <= @limit {
+    @cursor = offset + size
+  } else {
+    offset = @place_in_new_chunk(size, alignment)
+  }
+
+  Block { offset, size }
+}
+
+fn Arena.place_in_new_chunk(edit self, size: Size, alignment: Alignment) -> Size {
+  start = @frontier
+  offset = align_up(start + chunk_header_size, alignment)
+  end = offset + size
+  if end > @region.size { fail OutOfSpace { size, alignment } }
+
+  if needs_own_chunk(end - start, @chunk_size) {
+    @frontier = end
+  } else {
+    @cursor = end
+    @limit = min(start + @chunk_size, @region.size)
+    @frontier = @limit
+  }
+
+  @region.store_le64(start, u64(@frontier - start))
+  offset
+}
+
+// Abandoning the open chunk for a large block could waste most of it.
+fn needs_own_chunk(size_with_header_and_padding: Int, chunk_size: Size) -> Bool {
+  size_with_header_and_padding > chunk_size / 4
+}
+
+fn align_up(offset: Int, alignment: Alignment) -> Int {
+  (offset + alignment - 1) & ~(alignment - 1)
+}
+
+// Copies bytes or text into a new block.
+pub fn Arena.store(edit self, bytes: [u8], alignment: Alignment = 1) -> Block fails OutOfSpace {
+  block = @allocate(bytes.size, alignment)
+  @bytes(block).copy_from(bytes)
+  block
+}
+
+// Returns a block's bytes, to read or to change in place. The block has to have come from this
+// arena since its last release. Blocks have no headers, so only one beyond the chunks is caught.
+pub fn Arena.bytes(self, block: Block) -> edit [u8] {
+  require block.offset + block.size <= @frontier
+
+  @region[block.offset..block.offset + block.size]
+}
+
+// Lists the chunks' sizes, including their headers, from the start of the region.
+pub fn Arena.chunk_sizes(self) -> List<Size> {
+  var sizes = List<Size>(), start = 0
+  while start < @frontier {
+    decreases @frontier - start
+
+    size = Int(@region.load_le64(start))
+    if size <= chunk_header_size { panic("a stale or made-up block overwrote a chunk's header") }
+    sizes.push(size)
+    start += size
+  }
+
+  sizes
+}
+
+// Releases every block in constant time, and keeps the region for the next ones.
+pub fn Arena.release_all(edit self) {
+  @cursor = 0
+  @limit = 0
+  @frontier = 0
+}

@@ -1,0 +1,72 @@
+fn small_arena() -> Arena { Arena(1024, Options { chunk_size: 128 }) }
+
+test "blocks follow each other with no headers, and skip to their alignment" {
+  var arena = small_arena()
+  expect arena.allocate(3) == Block { offset: 8, size: 3 }
+  expect arena.allocate(2) == Block { offset: 11, size: 2 }
+  expect arena.allocate(16, 16) == Block { offset: 16, size: 16 }
+}
+
+test "a chunk is filled to its last byte before the next is opened" {
+  var arena = small_arena()
+  for _ in 0..6 { _ = arena.allocate(20) }
+  expect arena.chunk_sizes() == [128]
+  expect arena.allocate(1).offset == 136
+  expect arena.chunk_sizes() == [128, 128]
+}
+
+test "a large block gets a chunk of its own, and the open chunk stays open" {
+  var arena = small_arena()
+  _ = arena.allocate(1)
+  expect arena.allocate(200, 16).offset == 144
+  expect arena.chunk_sizes() == [128, 216]
+  expect arena.allocate(20).offset == 9
+}
+
+test "a block is large if it needs over a quarter of a chunk, with the header and padding" {
+  (size, alignment, chunk) = each((24, 1, 128), (25, 1, 33), (16, 16, 128), (17, 16, 33))
+  var arena = small_arena()
+  _ = arena.allocate(size, alignment)
+  expect arena.chunk_sizes() == [chunk]
+}
+
+test "the last chunk takes what's left of the region" {
+  var arena = Arena(20)
+  expect arena.allocate(12).offset == 8
+  expect arena.chunk_sizes() == [20]
+  expect arena.allocate(1) fails OutOfSpace { size: 1, alignment: 1 }
+}
+
+test "the largest size and alignment are refused without overflowing" {
+  var arena = small_arena()
+  expect arena.allocate(each(1, 1 << 56), 1 << 62) fails OutOfSpace { .. }
+  expect arena.allocate(1 << 56) fails OutOfSpace { .. }
+  expect arena.allocate(1016).offset == 8
+}
+
+test "an empty block takes no space" {
+  var arena = Arena(0)
+  block = arena.store("", 64)
+  expect block == Block { offset: 0, size: 0 } and arena.bytes(block).is_empty()
+  expect arena.allocate(1) fails OutOfSpace { .. }
+}
+
+test "blocks keep what's written to them" {
+  var arena = small_arena()
+  name = arena.store("width")
+  record = arena.allocate(8, 8)
+  arena.bytes(record).store_le64(0, 640)
+  expect arena.bytes(name).utf8() == "width" and arena.bytes(record).load_le64(0) == 640
+}
+
+test "releasing makes the whole region available again" {
+  var arena = small_arena()
+  _ = arena.allocate(5)
+  _ = arena.allocate(500)
+  arena.release_all()
+  expect arena.chunk_sizes().is_empty()
+  expect arena.allocate(1016).offset == 8
+  expect arena.allocate(1) fails OutOfSpace { .. }
+}
+
+expect "{OutOfSpace { size: 9, alignment: 4 }}" == "the arena has no room for 9 bytes aligned to 4"
