@@ -2,11 +2,13 @@
 
 pub module
 
+import ./alignment as alignments { padding_at }
+
 // A chunk starts with its own size, so that the chunks can be listed. Blocks have no headers.
 pub const chunk_header_size = 8
 
 // A block's offset in the region is a multiple of its alignment.
-pub type Alignment = Int where it.is_power_of_two()
+pub type Alignment = alignments.Alignment
 
 // A part of the region. It's plain data, so its offset and size can be stored in another block.
 pub data Block { offset: Size, size: Size }
@@ -45,7 +47,7 @@ pub fn Arena.new(region_size: Size, options: Options = Options {}) -> Arena {
 pub fn Arena.allocate(edit self, size: Size, alignment: Alignment = 1) -> Block fails OutOfSpace {
   if size == 0 { return Block { offset: 0, size } }
 
-  var offset = align_up(@cursor, alignment)
+  var offset = @cursor + padding_at(@cursor, alignment)
   if offset + size <= @limit {
     @cursor = offset + size
   } else {
@@ -57,7 +59,8 @@ pub fn Arena.allocate(edit self, size: Size, alignment: Alignment = 1) -> Block 
 
 fn Arena.place_in_new_chunk(edit self, size: Size, alignment: Alignment) -> Size {
   start = @frontier
-  offset = align_up(start + chunk_header_size, alignment)
+  after_header = start + chunk_header_size
+  offset = after_header + padding_at(after_header, alignment)
   end = offset + size
   if end > @region.size { fail OutOfSpace { size, alignment } }
 
@@ -76,10 +79,6 @@ fn Arena.place_in_new_chunk(edit self, size: Size, alignment: Alignment) -> Size
 // Abandoning the open chunk for a large block could waste most of it.
 fn needs_own_chunk(size_with_header_and_padding: Int, chunk_size: Size) -> Bool {
   size_with_header_and_padding > chunk_size / 4
-}
-
-fn align_up(offset: Int, alignment: Alignment) -> Int {
-  (offset + alignment - 1) & ~(alignment - 1)
 }
 
 // Copies bytes or text into a new block.

@@ -1,0 +1,14 @@
+// Alignments, which are measured from the start of the region.
+
+pub type Alignment = Int where it.is_power_of_two()
+
+// Returns how many bytes lie between an offset and the next multiple of the alignment.
+pub inline fn padding_at(offset: Int, alignment: Alignment) -> Int { -offset & (alignment - 1) }
+
+test padding_at {
+  0, 8       => 0
+  13, 1      => 0
+  13, 8      => 3
+  16, 16     => 0
+  1, 1 << 62 => 0x3fff_ffff_ffff_ffff
+}
