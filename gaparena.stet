@@ -1,8 +1,10 @@
-// A bump arena, which hands out blocks of one region by advancing through chunks of it.
+// A bump arena that remembers a few alignment gaps and unfinished chunk ends, and slips later small
+// requests into them.
 
 pub module
 
 import ./alignment as alignments { padding_at }
+import ./catalog { Catalog }
 
 // A chunk starts with its own size, so that the chunks can be listed. Blocks have no headers.
 pub const chunk_header_size = 8
@@ -10,12 +12,19 @@ pub const chunk_header_size = 8
 // A block's offset in the region is a multiple of its alignment.
 pub type Alignment = alignments.Alignment
 
+// Bytes that were skipped, and why.
+pub type Gap = catalog.Gap
+pub type Cause = catalog.Cause
+
 // A part of the region. It's plain data, so its offset and size can be stored in another block.
 pub data Block { offset: Size, size: Size }
 
 pub data Options {
   // The size of an ordinary chunk, including its header.
   chunk_size: Size = 4096,
+
+  // How many gaps the catalog holds. With 0, this is a plain bump arena.
+  max_gaps: u8 = 16,
 }
 
 // The request that the region had no room for.
@@ -30,6 +39,7 @@ OutOfSpace is Shown {
 pub type Arena {
   region: List<u8>,
   chunk_size: Size,
+  catalog: Catalog,
 
   // The open chunk is free from cursor up to limit.
   cursor: Size = 0,
@@ -40,21 +50,33 @@ pub type Arena {
 }
 
 pub fn Arena.new(region_size: Size, options: Options = Options {}) -> Arena {
-  Arena { region: List.filled(region_size, u8(0)), chunk_size: options.chunk_size }
+  Arena {
+    region: List.filled(region_size, u8(0)),
+    chunk_size: options.chunk_size,
+    catalog: Catalog(options.max_gaps),
+  }
 }
 
-// Reserves a block, without clearing its bytes. A refusal changes nothing.
+// Reserves a block in the tightest remembered gap that fits, or else in the open chunk, or else in
+// a new chunk. It doesn't clear the block's bytes. A refusal changes nothing.
 pub fn Arena.allocate(edit self, size: Size, alignment: Alignment = 1) -> Block fails OutOfSpace {
   if size == 0 { return Block { offset: 0, size } }
 
-  var offset = @cursor + padding_at(@cursor, alignment)
-  if offset + size <= @limit {
-    @cursor = offset + size
-  } else {
-    offset = @place_in_new_chunk(size, alignment)
-  }
+  offset = @catalog.fill(size, alignment)
+    else @place_in_open_chunk(size, alignment)
+    else @place_in_new_chunk(size, alignment)
 
   Block { offset, size }
+}
+
+inline fn Arena.place_in_open_chunk(edit self, size: Size, alignment: Alignment) -> Size? {
+  padding = padding_at(@cursor, alignment)
+  offset = @cursor + padding
+  if offset + size > @limit { return none }
+
+  @catalog.remember(Gap { offset: @cursor, size: padding, cause: :padding })
+  @cursor = offset + size
+  offset
 }
 
 fn Arena.place_in_new_chunk(edit self, size: Size, alignment: Alignment) -> Size {
@@ -67,11 +89,13 @@ fn Arena.place_in_new_chunk(edit self, size: Size, alignment: Alignment) -> Size
   if needs_own_chunk(end - start, @chunk_size) {
     @frontier = end
   } else {
+    @catalog.remember(Gap { offset: @cursor, size: @limit - @cursor, cause: :chunk_end })
     @cursor = end
     @limit = min(start + @chunk_size, @region.size)
     @frontier = @limit
   }
 
+  @catalog.remember(Gap { offset: after_header, size: offset - after_header, cause: :padding })
   @region.store_le64(start, u64(@frontier - start))
   offset
 }
@@ -96,6 +120,9 @@ pub fn Arena.bytes(self, block: Block) -> edit [u8] {
   @region[block.offset..block.offset + block.size]
 }
 
+// Lists the remembered gaps in the order that they're tried, which is smallest first.
+pub fn Arena.gaps(self) -> List<Gap> { @catalog.gaps() }
+
 // Lists the chunks' sizes, including their headers, from the start of the region.
 pub fn Arena.chunk_sizes(self) -> List<Size> {
   var sizes = List<Size>(), start = 0
@@ -113,6 +140,7 @@ pub fn Arena.chunk_sizes(self) -> List<Size> {
 
 // Releases every block in constant time, and keeps the region for the next ones.
 pub fn Arena.release_all(edit self) {
+  @catalog.clear()
   @cursor = 0
   @limit = 0
   @frontier = 0

@@ -7,6 +7,38 @@ test "blocks follow each other with no headers, and skip to their alignment" {
   expect arena.allocate(16, 16) == Block { offset: 16, size: 16 }
 }
 
+test "later strings slip into the padding before a record" {
+  var arena = small_arena()
+  _ = arena.store("let")
+  _ = arena.allocate(16, 16)
+  expect arena.gaps() == [Gap { offset: 11, size: 5, cause: :padding }]
+  expect arena.store("if").offset == 11
+  expect arena.store("then").offset == 32
+  expect arena.store("end").offset == 13
+  expect arena.gaps().is_empty()
+}
+
+test "an abandoned chunk end is filled before the open chunk" {
+  var arena = small_arena()
+  for _ in 0..6 { _ = arena.allocate(22) }
+  expect arena.gaps() == [Gap { offset: 118, size: 10, cause: :chunk_end }]
+  expect arena.allocate(8, 8).offset == 120
+}
+
+test "a region that's all in chunks still serves requests from its gaps" {
+  var arena = Arena(128)
+  expect arena.allocate(64, 64).offset == 64
+  expect arena.allocate(57) fails OutOfSpace { .. }
+  expect arena.allocate(56).offset == 8
+}
+
+test "releasing drops the remembered gaps" {
+  var arena = small_arena()
+  _ = arena.allocate(64, 64)
+  arena.release_all()
+  expect arena.gaps().is_empty()
+}
+
 test "a chunk is filled to its last byte before the next is opened" {
   var arena = small_arena()
   for _ in 0..6 { _ = arena.allocate(20) }
