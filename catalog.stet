@@ -96,6 +96,10 @@ pub fn Catalog.gaps(self) -> List<Gap> {
   gaps
 }
 
+pub fn Catalog.remembered_bytes(self, cause: Cause) -> Int {
+  @gaps().filter(gap => gap.cause == cause).sum(gap => gap.size)
+}
+
 pub fn Catalog.forgotten_bytes(self, cause: Cause) -> Int { @forgotten_by_cause[Int(cause)] }
 
 inline fn bin_for(size: Size) -> Int { min(size, last_bin) }

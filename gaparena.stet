@@ -5,6 +5,7 @@ pub module
 
 import ./alignment as alignments { padding_at }
 import ./catalog { Catalog }
+import ./report
 
 // A chunk starts with its own size, so that the chunks can be listed. Blocks have no headers.
 pub const chunk_header_size = 8
@@ -15,6 +16,10 @@ pub type Alignment = alignments.Alignment
 // Bytes that were skipped, and why.
 pub type Gap = catalog.Gap
 pub type Cause = catalog.Cause
+
+// An account of every byte in the region.
+pub type Report = report.Report
+pub type GapBytes = report.GapBytes
 
 // A part of the region. It's plain data, so its offset and size can be stored in another block.
 pub data Block { offset: Size, size: Size }
@@ -47,6 +52,9 @@ pub type Arena {
 
   // Chunks cover the region up to here.
   frontier: Size = 0,
+
+  chunk_count: Size = 0,
+  requested: Size = 0,
 }
 
 pub fn Arena.new(region_size: Size, options: Options = Options {}) -> Arena {
@@ -66,6 +74,7 @@ pub fn Arena.allocate(edit self, size: Size, alignment: Alignment = 1) -> Block 
     else @place_in_open_chunk(size, alignment)
     else @place_in_new_chunk(size, alignment)
 
+  @requested += size
   Block { offset, size }
 }
 
@@ -97,6 +106,7 @@ fn Arena.place_in_new_chunk(edit self, size: Size, alignment: Alignment) -> Size
 
   @catalog.remember(Gap { offset: after_header, size: offset - after_header, cause: :padding })
   @region.store_le64(start, u64(@frontier - start))
+  @chunk_count += 1
   offset
 }
 
@@ -118,6 +128,25 @@ pub fn Arena.bytes(self, block: Block) -> edit [u8] {
   require block.offset + block.size <= @frontier
 
   @region[block.offset..block.offset + block.size]
+}
+
+// Each figure is counted by itself, and none is what's left over from the others, so a byte that
+// went missing would show in their sum.
+pub fn Arena.report(self) -> Report {
+  Report {
+    region_size: @region.size,
+    requested: @requested,
+    remembered: GapBytes {
+      padding: @catalog.remembered_bytes(:padding),
+      chunk_ends: @catalog.remembered_bytes(:chunk_end),
+    },
+    forgotten: GapBytes {
+      padding: @catalog.forgotten_bytes(:padding),
+      chunk_ends: @catalog.forgotten_bytes(:chunk_end),
+    },
+    bookkeeping: @chunk_count * chunk_header_size,
+    untouched: (@limit - @cursor) + (@region.size - @frontier),
+  }
 }
 
 // Lists the remembered gaps in the order that they're tried, which is smallest first.
@@ -144,4 +173,6 @@ pub fn Arena.release_all(edit self) {
   @cursor = 0
   @limit = 0
   @frontier = 0
+  @chunk_count = 0
+  @requested = 0
 }

@@ -101,4 +101,24 @@ test "releasing makes the whole region available again" {
   expect arena.allocate(1) fails OutOfSpace { .. }
 }
 
+test "the report tells each kind of waste apart" {
+  var arena = Arena(1024, Options { chunk_size: 128, max_gaps: 2 })
+
+  // These leave chunk ends of 10 and 18 bytes, and then padding of 4 and 56.
+  for size in [22, 22, 22, 22, 22, 22, 80, 20] { _ = arena.allocate(size) }
+  _ = arena.allocate(32, 16)
+  _ = arena.allocate(100, 64)
+
+  expect "{arena.report()}" == """
+    requested                364
+    remembered padding        56
+    remembered chunk ends     18
+    forgotten padding          4
+    forgotten chunk ends      10
+    bookkeeping               32
+    untouched                540
+    bytes in the region    1,024
+    """
+}
+
 expect "{OutOfSpace { size: 9, alignment: 4 }}" == "the arena has no room for 9 bytes aligned to 4"
