@@ -1,0 +1,123 @@
+// Compares the arena with a slow and plain one, which calls none of its code.
+
+import gaparena { Arena, Cause, Gap, GapBytes, Options, Report }
+import ./workloads { Step, Workload, random_workload }
+
+type PlainArena {
+  region_size: Int,
+  options: Options,
+  chunks: List<Size> = [],
+  requests: List<Int> = [],
+  remembered: List<Gap> = [],  // The newest is first.
+  forgotten: List<Gap> = [],
+  free_from: Int = 0,
+  free_to: Int = 0,
+}
+
+fn PlainArena.skip(edit self, from: Int, to: Int, cause: Cause) {
+  if from < to {
+    @remembered.insert(0, Gap { offset: from, size: to - from, cause })
+  }
+
+  if @remembered.size > @options.max_gaps {
+    smallest = @gaps()[0]
+    @remembered.retain(gap => gap != smallest)
+    @forgotten.push(smallest)
+  }
+}
+
+fn PlainArena.gaps(self) -> List<Gap> { @remembered.sorted_by(gap => gap.size) }
+
+fn PlainArena.allocate(edit self, size: Int, alignment: Int) -> Int? {
+  if size == 0 { return 0 }
+  offset = try @place(size, alignment)
+  @requests.push(size)
+  offset
+}
+
+fn PlainArena.place(edit self, size: Int, alignment: Int) -> Int? {
+  for gap in @gaps() {
+    offset = gap.offset.round_up(alignment)
+    if offset + size <= gap.offset + gap.size {
+      @remembered.retain(other => other != gap)
+      @skip(gap.offset, offset, gap.cause)
+      @skip(offset + size, gap.offset + gap.size, gap.cause)
+      return offset
+    }
+  }
+
+  if @free_from.round_up(alignment) + size > @free_to {
+    start = @chunks.sum()
+    end = (start + 8).round_up(alignment) + size
+    if end > @region_size { return none }
+    if 4 * (end - start) > @options.chunk_size {
+      @chunks.push(end - start)
+      @skip(start + 8, end - size, :padding)
+      return end - size
+    }
+
+    @skip(@free_from, @free_to, :chunk_end)
+    @chunks.push(min(@options.chunk_size, @region_size - start))
+    @free_from = start + 8
+    @free_to = @chunks.sum()
+  }
+
+  offset = @free_from.round_up(alignment)
+  @skip(@free_from, offset, :padding)
+  @free_from = offset + size
+  offset
+}
+
+fn PlainArena.report(self) -> Report {
+  Report {
+    region_size: @region_size,
+    requested: @requests.sum(),
+    remembered: bytes_in(@remembered),
+    forgotten: bytes_in(@forgotten),
+    bookkeeping: 8 * @chunks.size,
+    untouched: @region_size - @chunks.sum() + @free_to - @free_from,
+  }
+}
+
+fn bytes_in(gaps: [Gap]) -> GapBytes {
+  GapBytes {
+    padding: gaps.sum(gap => if gap.cause == :padding { gap.size } else { 0 }),
+    chunk_ends: gaps.sum(gap => if gap.cause == :chunk_end { gap.size } else { 0 }),
+  }
+}
+
+fn expect_agreement(workload: Workload) {
+  new_plain = PlainArena { region_size: workload.region_size, options: workload.options }
+  var arena = Arena(workload.region_size, workload.options), plain = copy new_plain
+  for step in workload.steps {
+    match step {
+      :allocate(size, alignment) => if plain.allocate(size, alignment) is some(offset) {
+        expect arena.allocate(size, alignment).offset == offset
+      } else {
+        expect arena.allocate(size, alignment) fails gaparena.OutOfSpace { .. }
+      }
+      :release_all => {
+        arena.release_all()
+        plain = copy new_plain
+      }
+    }
+
+    expect arena.gaps() == plain.gaps()
+    expect arena.chunk_sizes() == plain.chunks
+    expect arena.report() == plain.report()
+  }
+}
+
+test "the arena agrees with the plain one after every step" (seed: u64) {
+  expect_agreement(random_workload(seed))
+}
+
+test "they agree on tiny regions and chunks" {
+  requests = [(1, 1), (4, 4), (9, 16), (0, 8), (2, 2), (7, 1), (1, 1), (1, 32), (1, 1)]
+  steps = requests.map(((size, alignment)) => Step.allocate(size, alignment))
+  for region_size in 0..48 {
+    for chunk_size in [0, 1, 8, 9, 35, 36, 37, 1 << 56] {
+      expect_agreement(Workload { region_size, options: Options { chunk_size }, steps })
+    }
+  }
+}
