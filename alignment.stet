@@ -3,7 +3,15 @@
 pub type Alignment = Int where it.is_power_of_two()
 
 // Returns how many bytes lie between an offset and the next multiple of the alignment.
-pub inline fn padding_at(offset: Int, alignment: Alignment) -> Int { -offset & (alignment - 1) }
+pub inline fn padding_at(offset: Int, alignment: Alignment) -> Int {
+  claim 0 <= result < alignment
+  claim if 0 <= offset < 1 << 62 { (offset + result) % alignment == 0 }
+
+  // The prover knows the usual way to round up, which takes more instructions.
+  mask = alignment - 1
+  prove if 0 <= offset < 1 << 62 { offset + (-offset & mask) == (offset + mask) & ~mask } by bits
+  -offset & mask
+}
 
 test padding_at {
   0, 8       => 0

@@ -74,6 +74,8 @@ pub inline fn Catalog.remember(edit self, gap: Gap) {
 // Puts a block at the first aligned offset of the tightest gap that can hold it, and remembers
 // what's left on either side. Returns that offset, or none if no gap fits.
 pub inline fn Catalog.fill(edit self, size: Size, alignment: Alignment) -> Size? {
+  claim if result is some(start) { start % alignment == 0 } else { identical(self, old self) }
+
   gap = try @remove_tightest(size, alignment)
   padding = padding_at(gap.offset, alignment)
   offset = gap.offset + padding

@@ -56,6 +56,7 @@ pub type Arena {
   chunk_count: Size = 0,
   requested: Size = 0,
 }
+  claim @cursor <= @limit <= @frontier <= @region.size
 
 pub fn Arena.new(region_size: Size, options: Options = Options {}) -> Arena {
   Arena {
@@ -68,6 +69,11 @@ pub fn Arena.new(region_size: Size, options: Options = Options {}) -> Arena {
 // Reserves a block in the tightest remembered gap that fits, or else in the open chunk, or else in
 // a new chunk. It doesn't clear the block's bytes. A refusal changes nothing.
 pub fn Arena.allocate(edit self, size: Size, alignment: Alignment = 1) -> Block fails OutOfSpace {
+  claim if succeeds { result.size == size and result.offset % alignment == 0 }
+  claim if fails { identical(self, old self) }
+  claim if (old self).has_ample_room(size, alignment) { succeeds }
+  claim never allocates
+
   if size == 0 { return Block { offset: 0, size } }
 
   offset = @catalog.fill(size, alignment)
@@ -117,6 +123,11 @@ fn needs_own_chunk(size_with_header_and_padding: Int, chunk_size: Size) -> Bool 
 
 // Copies bytes or text into a new block.
 pub fn Arena.store(edit self, bytes: [u8], alignment: Alignment = 1) -> Block fails OutOfSpace {
+  claim if succeeds { @bytes(result) == bytes and result.offset % alignment == 0 }
+  claim if fails { identical(self, old self) }
+  claim if (old self).has_ample_room(bytes.size, alignment) { succeeds }
+  claim never allocates
+
   block = @allocate(bytes.size, alignment)
   @bytes(block).copy_from(bytes)
   block
@@ -167,7 +178,7 @@ pub fn Arena.chunk_sizes(self) -> List<Size> {
   sizes
 }
 
-// Releases every block in constant time, and keeps the region for the next ones.
+// Releases every block without visiting them, and keeps the region for the next ones.
 pub fn Arena.release_all(edit self) {
   @catalog.clear()
   @cursor = 0
@@ -175,4 +186,9 @@ pub fn Arena.release_all(edit self) {
   @frontier = 0
   @chunk_count = 0
   @requested = 0
+}
+
+// Whether a block would fit after the last chunk, even with the most padding that it could need.
+pub spec fn Arena.has_ample_room(self, size: Int, alignment: Int) -> Bool {
+  @frontier + chunk_header_size + (alignment - 1) + size <= @region.size
 }
