@@ -17,5 +17,19 @@
 4. The catalog never holds more gaps than I allowed, and a full one forgets its smallest.
 5. Requested bytes, remembered gaps, forgotten gaps, bookkeeping and untouched space add up to the
    region's size.
-6. I'm only refused when there's no room, and a refusal changes nothing.
+6. I'm only refused if my block fits no remembered gap, the open chunk or a new one, and a refusal
+   changes nothing.
 7. Once I release everything, the arena places blocks just as a new one would.
+
+## Other rules
+- Among gaps of one size, the newest is used first, and is the first to be forgotten.
+- A block goes at the first aligned offset of its gap. The bytes before it are remembered first and
+  then the bytes after it, and both keep the gap's cause in the report.
+- A forgotten gap never comes back, and neighboring gaps aren't merged.
+- An empty block is at offset 0, takes no space and is never refused.
+- A block never spans two chunks, so a request can be refused though the report shows enough
+  untouched bytes in all.
+- A chunk of a block's own ends where the block does, and the last ordinary chunk is cut short at
+  the end of the region.
+- Untouched space is the rest of the open chunk, and everything after the last chunk.
+- A release starts the report's figures again from zero.
