@@ -1,7 +1,6 @@
 // Times ten million requests of several kinds, with catalogs of several sizes.
 
 import gaparena { Arena, Options }
-import hint
 import random
 import unicode
 
@@ -30,7 +29,6 @@ fn next_request(mix: Mix, edit rng: random.Rng) -> Request {
 }
 
 fn time_round(edit arena: Arena, requests: [Request]) -> Duration {
-  hint.no_inline()
   start = Clock.monotonic()
   arena.release_all()
   for request in requests { _ = arena.allocate(request.size, request.alignment) }
