@@ -3,7 +3,7 @@
 import gaparena { Arena, Block }
 import random
 
-type Broken { rule: Text }
+data Broken { rule: Text }
 
 fn check(holds: Bool, rule: Str) {
   if not holds { fail Broken { rule } }
