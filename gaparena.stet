@@ -169,13 +169,19 @@ pub fn Arena.chunk_sizes(self) -> List<Size> {
   while start < @frontier {
     decreases @frontier - start
 
-    size = Int(@region.load_le64(start))
-    if size <= chunk_header_size { panic("a stale or made-up block overwrote a chunk's header") }
+    size = @chunk_size_at(start) else panic("a stale or made-up block overwrote a chunk's header")
     sizes.push(size)
     start += size
   }
 
   sizes
+}
+
+// Reads a header. Returns none unless it describes a chunk that has room for a block, and that ends
+// by the end of the last one.
+fn Arena.chunk_size_at(self, start: Int) -> Size? {
+  size = try Size.of(try @region.le64(start))
+  if size > chunk_header_size and start <= @frontier - size { size } else { none }
 }
 
 // Releases every block without visiting them, and keeps the region for the next ones.
