@@ -62,6 +62,12 @@ test "a block is large if it needs over a quarter of a chunk, with the header an
   expect arena.chunk_sizes() == [chunk]
 }
 
+test "by default, a chunk has 4096 bytes and the catalog holds 16 gaps" {
+  var arena = Arena(1 << 20)
+  for _ in 0..20 { _ = arena.allocate(1, 16) }
+  expect arena.chunk_sizes() == [4096] and arena.gaps().size == 16
+}
+
 test "the last chunk takes what's left of the region" {
   var arena = Arena(20)
   expect arena.allocate(12).offset == 8

@@ -1,7 +1,7 @@
 // Compares the arena with a slow and plain one, which calls none of its code.
 
 import gaparena { Arena, Cause, Gap, GapBytes, Options, Report }
-import ./workloads { Step, Workload, random_workload }
+import ./workloads { Step, Workload, long_workload, random_workload }
 
 type PlainArena {
   region_size: Int,
@@ -110,6 +110,10 @@ fn expect_agreement(workload: Workload) {
 
 test "the arena agrees with the plain one after every step" (seed: u64) {
   expect_agreement(random_workload(seed))
+}
+
+test "they agree on long runs with the default options" (seed: u64) {
+  expect_agreement(long_workload(seed))
 }
 
 test "they agree on tiny regions and chunks" {

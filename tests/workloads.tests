@@ -25,3 +25,17 @@ pub fn random_workload(seed: u64) -> Workload {
 
   Workload { region_size: rng.below(1 << rng.between(7, 14)), options, steps }
 }
+
+// A run that's long enough to fill some fifty chunks of the default size, and usually the region.
+// Most blocks are small, but some leave long chunk ends, and some are near a quarter of a chunk.
+pub fn long_workload(seed: u64) -> Workload {
+  var rng = random.new(seed), steps = List<Step>()
+  release_at = rng.below(6000)
+  for at in 0..3000 {
+    size = if rng.chance(0.05) { rng.between(900, 1100) } else { rng.between(1, 1 << rng.below(9)) }
+    alignment = 1 << rng.below(if rng.chance(0.02) { 14 } else { 6 })
+    steps.push(if at == release_at { :release_all } else { :allocate(size, alignment) })
+  }
+
+  Workload { region_size: rng.between(200_000, 300_000), options: Options {}, steps }
+}
