@@ -5,6 +5,7 @@ pub module
 
 import ./alignment as alignments { padding_at }
 import ./catalog { Catalog }
+import ./gap as gaps
 import ./report
 
 // A chunk starts with its own size, so that the chunks can be listed. Blocks have no headers.
@@ -14,8 +15,8 @@ pub const chunk_header_size = 8
 pub type Alignment = alignments.Alignment
 
 // Bytes that were skipped, and why.
-pub type Gap = catalog.Gap
-pub type Cause = catalog.Cause
+pub type Gap = gaps.Gap
+pub type Cause = gaps.Cause
 
 // An account of every byte in the region.
 pub type Report = report.Report
