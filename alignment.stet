@@ -2,10 +2,21 @@
 
 pub type Alignment = Int where it.is_power_of_two()
 
+// The first multiple of the alignment that's at or after an offset.
+pub spec fn next_aligned(offset: Int, alignment: Int) -> Int {
+  opaque
+
+  require alignment > 0
+  claim result % alignment == 0 and offset <= result < offset + alignment
+
+  offset + (-offset).floor_mod(alignment)
+}
+
 // Returns how many bytes lie between an offset and the next multiple of the alignment.
 pub inline fn padding_at(offset: Int, alignment: Alignment) -> Int {
   claim 0 <= result < alignment
   claim if 0 <= offset < 1 << 62 { (offset + result) % alignment == 0 }
+  claim if 0 <= offset < 1 << 62 { offset + result == next_aligned(offset, alignment) }
 
   // The prover knows the usual way to round up, which takes more instructions.
   mask = alignment - 1

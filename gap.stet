@@ -1,6 +1,39 @@
-// Bytes that the arena skipped.
+// Bytes that the arena skipped, and the terms in which claims speak of them.
+
+import ./alignment { Alignment, next_aligned }
 
 // Why bytes were skipped. What's left of a partly filled gap keeps that gap's cause.
 pub type Cause = padding | chunk_end
 
 pub data Gap { offset: Size, size: Size, cause: Cause }
+
+pub spec fn Gap.can_hold(self, size: Int, alignment: Alignment) -> Bool {
+  next_aligned(@offset, alignment) + size <= @offset + @size
+}
+
+pub spec fn is_smallest_first(gaps: [Gap]) -> Bool {
+  every j in 0..gaps.size {
+    every i in 0..j { gaps[i].size <= gaps[j].size }
+  }
+}
+
+// In a list that's smallest first, this is where the gaps of this size start.
+pub spec fn count_under(gaps: [Gap], size: Int) -> Int { gaps.count(gap => gap.size < size) }
+
+// Adds a gap to a list that's smallest first, ahead of any others of its size.
+pub spec fn with_gap(gaps: [Gap], gap: Gap) -> [Gap] {
+  at = count_under(gaps, gap.size)
+  gaps[..at] + [gap] + gaps[at..]
+}
+
+// The position of the first gap that can hold a block.
+pub spec fn first_fit(gaps: [Gap], size: Int, alignment: Alignment) -> Int? {
+  gaps.find_where(gap => gap.can_hold(size, alignment))
+}
+
+pub proof fn smaller_gaps_come_first(gaps: [Gap], size: Int) {
+  require is_smallest_first(gaps)
+  claim every i in 0..gaps.size { (gaps[i].size < size) == (i < count_under(gaps, size)) }
+
+  if gaps.size > 0 { smaller_gaps_come_first(gaps[..gaps.size - 1], size) }
+}
