@@ -1,28 +1,51 @@
 // A bounded catalog of gaps, which fills the tightest one that fits and forgets the smallest.
 
-import ./alignment { Alignment, padding_at }
+import ./alignment { Alignment, next_aligned, padding_at }
 import ./bins { Bins }
-import ./gap { Cause, Gap }
+import ./contents { Contents }
+import ./gap { Cause, Gap, first_fit, total_size }
 
-pub type Catalog { bins: Bins, forgotten_by_cause: [Int; 2] = [0, 0] }
+// The largest Size, which no region is larger than.
+const max_size = 1 << 56
 
-pub fn Catalog.new(capacity: u8) -> Catalog { Catalog { bins: Bins(capacity) } }
+pub type Catalog { bins: Bins, forgotten: Forgotten = Forgotten {} }
+  claim every gap in @bins.gaps { gap.size > 0 and gap.offset + gap.size <= max_size }
+
+type Forgotten { bytes_by_cause: [Int; 2] = [0, 0], gaps: ProofOnly<List<Gap>> = proof_only([]) }
+  claim @bytes_by_cause[Int(Cause.padding)] == total_size(@gaps, :padding)
+  claim @bytes_by_cause[Int(Cause.chunk_end)] == total_size(@gaps, :chunk_end)
+
+pub spec fn Catalog.contents(self) -> Contents {
+  Contents { capacity: @bins.capacity, remembered: @bins.gaps, forgotten: @forgotten.gaps }
+}
+
+pub fn Catalog.new(capacity: u8) -> Catalog {
+  claim result.contents() == Contents { capacity, remembered: [], forgotten: [] }
+
+  Catalog { bins: Bins(capacity) }
+}
 
 pub fn Catalog.clear(edit self) {
+  claim @contents() == Contents { ..(old self).contents(), remembered: [], forgotten: [] }
+
   @bins.reset(@bins.capacity)
-  @forgotten_by_cause.fill(0)
+  @forgotten = Forgotten {}
 }
 
 // A full catalog forgets its smallest gap, which is the new one if no other is smaller.
 pub inline fn Catalog.remember(edit self, gap: Gap) {
+  proved require gap.offset + gap.size <= max_size
+  claim @contents() == (old self).contents().remembering(gap)
+
+  proof unfold @contents().remembering(gap)
   if gap.size == 0 { return }
   if @bins.is_full() {
     if not @bins.has_gap_under(gap.size) {
-      @count_as_forgotten(gap)
+      @forgotten.add(gap)
       return
     }
 
-    @count_as_forgotten(@bins.remove_smallest())
+    @forgotten.add(@bins.remove_smallest())
   }
 
   @bins.insert(gap)
@@ -31,7 +54,16 @@ pub inline fn Catalog.remember(edit self, gap: Gap) {
 // Puts a block at the first aligned offset of the tightest gap that can hold it, and remembers
 // what's left on either side. Returns that offset, or none if no gap fits.
 pub inline fn Catalog.fill(edit self, size: Size, alignment: Alignment) -> Size? {
+  spec before = (old self).contents()
+
   claim if result is some(start) { start % alignment == 0 } else { identical(self, old self) }
+  claim if first_fit(before.remembered, size, alignment) is some(at) {
+    result is some(start)
+      and start == next_aligned(before.remembered[at].offset, alignment)
+      and @contents() == before.filling(at, start, size)
+  } else {
+    result is none
+  }
 
   gap = try @bins.remove_tightest(size, alignment)
   padding = padding_at(gap.offset, alignment)
@@ -42,14 +74,27 @@ pub inline fn Catalog.fill(edit self, size: Size, alignment: Alignment) -> Size?
 }
 
 // Lists the gaps in the order that they're tried.
-pub fn Catalog.gaps(self) -> List<Gap> { @bins.list() }
+pub fn Catalog.gaps(self) -> List<Gap> {
+  claim result == @contents().remembered
+
+  @bins.list()
+}
 
 pub fn Catalog.remembered_bytes(self, cause: Cause) -> Int {
+  claim result == total_size(@contents().remembered, cause)
+
   @gaps().filter(gap => gap.cause == cause).sum(gap => gap.size)
 }
 
-pub fn Catalog.forgotten_bytes(self, cause: Cause) -> Int { @forgotten_by_cause[Int(cause)] }
+pub fn Catalog.forgotten_bytes(self, cause: Cause) -> Int {
+  claim result == total_size(@contents().forgotten, cause) by { cases cause }
 
-inline fn Catalog.count_as_forgotten(edit self, gap: Gap) {
-  @forgotten_by_cause[Int(gap.cause)] += gap.size
+  @forgotten.bytes_by_cause[Int(cause)]
+}
+
+inline fn Forgotten.add(edit self, gap: Gap) {
+  claim @gaps == old @gaps + [gap]
+
+  @bytes_by_cause[Int(gap.cause)] += gap.size
+  @gaps = proof_only(@gaps + [gap])
 }

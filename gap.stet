@@ -7,6 +7,8 @@ pub type Cause = padding | chunk_end
 
 pub data Gap { offset: Size, size: Size, cause: Cause }
 
+pub spec fn Gap.covers(self, byte: Int) -> Bool { @offset <= byte < @offset + @size }
+
 pub spec fn Gap.can_hold(self, size: Int, alignment: Alignment) -> Bool {
   next_aligned(@offset, alignment) + size <= @offset + @size
 }
@@ -22,6 +24,14 @@ pub spec fn count_under(gaps: [Gap], size: Int) -> Int { gaps.count(gap => gap.s
 
 // Adds a gap to a list that's smallest first, ahead of any others of its size.
 pub spec fn with_gap(gaps: [Gap], gap: Gap) -> [Gap] {
+  claim if is_smallest_first(gaps) { is_smallest_first(result) } by {
+    smaller_gaps_come_first(gaps, gap.size)
+  }
+
+  claim every byte: Int {
+    count_covering(result, byte) == count_covering(gaps, byte) + Int(gap.covers(byte))
+  }
+
   at = count_under(gaps, gap.size)
   gaps[..at] + [gap] + gaps[at..]
 }
@@ -36,4 +46,16 @@ pub proof fn smaller_gaps_come_first(gaps: [Gap], size: Int) {
   claim every i in 0..gaps.size { (gaps[i].size < size) == (i < count_under(gaps, size)) }
 
   if gaps.size > 0 { smaller_gaps_come_first(gaps[..gaps.size - 1], size) }
+}
+
+pub spec fn total_size(gaps: [Gap], cause: Cause) -> Int {
+  claim result >= 0
+
+  gaps.sum(gap => if gap.cause == cause { gap.size } else { 0 })
+}
+
+pub spec fn count_covering(gaps: [Gap], byte: Int) -> Int {
+  claim result >= 0
+
+  gaps.count(gap => gap.covers(byte))
 }
