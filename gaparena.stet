@@ -3,7 +3,9 @@
 
 pub module
 
-import ./alignment as alignments { padding_at }
+part rules
+
+import ./alignment as alignments { next_aligned, padding_at }
 import ./catalog { Catalog }
 import ./gap as gaps
 import ./report
@@ -58,8 +60,13 @@ pub type Arena {
   requested: Size = 0,
 }
   claim @cursor <= @limit <= @frontier <= @region.size
+  claim every method except [bytes] {
+    @region_size() == (old self).region_size() and @options() == (old self).options()
+  }
 
 pub fn Arena.new(region_size: Size, options: Options = Options {}) -> Arena {
+  claim result.region_size() == region_size and result.options() == options
+
   Arena {
     region: List.filled(region_size, u8(0)),
     chunk_size: options.chunk_size,
@@ -72,7 +79,10 @@ pub fn Arena.new(region_size: Size, options: Options = Options {}) -> Arena {
 pub fn Arena.allocate(edit self, size: Size, alignment: Alignment = 1) -> Block fails OutOfSpace {
   claim if succeeds { result.size == size and result.offset % alignment == 0 }
   claim if fails { identical(self, old self) }
+  claim succeeds == (old self).has_room(size, alignment)
   claim if (old self).has_ample_room(size, alignment) { succeeds }
+  claim if succeeds { (old self).is_in_tightest_gap(result, alignment) }
+  claim @forgot_only_smallest_since(old self)
   claim never allocates
 
   if size == 0 { return Block { offset: 0, size } }
@@ -126,7 +136,10 @@ fn needs_own_chunk(size_with_header_and_padding: Int, chunk_size: Size) -> Bool 
 pub fn Arena.store(edit self, bytes: [u8], alignment: Alignment = 1) -> Block fails OutOfSpace {
   claim if succeeds { @bytes(result) == bytes and result.offset % alignment == 0 }
   claim if fails { identical(self, old self) }
+  claim succeeds == (old self).has_room(bytes.size, alignment)
   claim if (old self).has_ample_room(bytes.size, alignment) { succeeds }
+  claim if succeeds { (old self).is_in_tightest_gap(result, alignment) }
+  claim @forgot_only_smallest_since(old self)
   claim never allocates
 
   block = @allocate(bytes.size, alignment)
@@ -162,7 +175,12 @@ pub fn Arena.report(self) -> Report {
 }
 
 // Lists the remembered gaps in the order that they're tried, which is smallest first.
-pub fn Arena.gaps(self) -> List<Gap> { @catalog.gaps() }
+pub fn Arena.gaps(self) -> List<Gap> {
+  claim result == @remembered_gaps() and result.size <= @options().max_gaps
+  claim gaps.is_smallest_first(result)
+
+  @catalog.gaps()
+}
 
 // Lists the chunks' sizes, including their headers, from the start of the region.
 pub fn Arena.chunk_sizes(self) -> List<Size> {
@@ -193,9 +211,4 @@ pub fn Arena.release_all(edit self) {
   @frontier = 0
   @chunk_count = 0
   @requested = 0
-}
-
-// Whether a block would fit after the last chunk, even with the most padding that it could need.
-pub spec fn Arena.has_ample_room(self, size: Int, alignment: Int) -> Bool {
-  @frontier + chunk_header_size + (alignment - 1) + size <= @region.size
 }
