@@ -57,15 +57,32 @@ pub type Arena {
   frontier: Size = 0,
 
   chunk_count: Size = 0,
-  requested: Size = 0,
+  chunk_starts: ProofOnly<List<Size>> = proof_only([]),
+  given: GivenBlocks = GivenBlocks {},
 }
   claim @cursor <= @limit <= @frontier <= @region.size
+  claim @chunk_count == @chunk_starts.size
+
+  // Each byte of the chunks has exactly one use, and no other byte has any.
+  claim every byte: Int { @count_uses(byte) == Int(0 <= byte < @frontier) }
+  claim every block in @given.blocks { block.offset + block.size <= @frontier }
   claim every method except [bytes] {
     @region_size() == (old self).region_size() and @options() == (old self).options()
   }
 
+// The blocks that have been returned since the last release. Only their total size is stored.
+type GivenBlocks { total_size: Size = 0, blocks: ProofOnly<List<Block>> = proof_only([]) }
+  claim @total_size == @blocks.sum(block => block.size)
+
+inline fn GivenBlocks.add(edit self, offset: Size, size: Size) -> Block {
+  @total_size += size
+  @blocks = proof_only(@blocks + [Block { offset, size }])
+  Block { offset, size }
+}
+
 pub fn Arena.new(region_size: Size, options: Options = Options {}) -> Arena {
   claim result.region_size() == region_size and result.options() == options
+  claim result.blocks() == []
 
   Arena {
     region: List.filled(region_size, u8(0)),
@@ -83,29 +100,60 @@ pub fn Arena.allocate(edit self, size: Size, alignment: Alignment = 1) -> Block 
   claim if (old self).has_ample_room(size, alignment) { succeeds }
   claim if succeeds { (old self).is_in_tightest_gap(result, alignment) }
   claim @forgot_only_smallest_since(old self)
+  claim @blocks() == (old self).blocks() + if succeeds { [result] } else { [] }
+  claim if succeeds { @is_apart(result, (old self).blocks()) }
+  claim every kept in (old self).blocks() { @bytes(kept) == (old self).bytes(kept) }
   claim never allocates
 
-  if size == 0 { return Block { offset: 0, size } }
+  if size == 0 { return @given.add(0, size) }
 
-  offset = @catalog.fill(size, alignment)
+  block = @place_in_gap(size, alignment)
     else @place_in_open_chunk(size, alignment)
     else @place_in_new_chunk(size, alignment)
 
-  @requested += size
-  Block { offset, size }
+  proof block_is_apart(self, @blocks().size - 1)
+  block
 }
 
-inline fn Arena.place_in_open_chunk(edit self, size: Size, alignment: Alignment) -> Size? {
+inline fn Arena.place_in_gap(edit self, size: Size, alignment: Alignment) -> Block? {
+  claim (result is not none) == (old self).has_gap_for(size, alignment)
+  claim if result is some(block) { (old self).is_in_tightest_gap(block, alignment) }
+  claim if result is some(block) {
+    @has_added(block, size, alignment, old self)
+  } else {
+    identical(self, old self)
+  }
+
+  proof gaps_lie_in_chunks(self)
+  offset = try @catalog.fill(size, alignment)
+  @given.add(offset, size)
+}
+
+inline fn Arena.place_in_open_chunk(edit self, size: Size, alignment: Alignment) -> Block? {
+  claim (result is not none) == (old self).fits_open_chunk(size, alignment)
+  claim if result is some(block) {
+    @has_added(block, size, alignment, old self)
+  } else {
+    identical(self, old self)
+  }
+
   padding = padding_at(@cursor, alignment)
   offset = @cursor + padding
   if offset + size > @limit { return none }
 
   @catalog.remember(Gap { offset: @cursor, size: padding, cause: :padding })
   @cursor = offset + size
-  offset
+  @given.add(offset, size)
 }
 
-fn Arena.place_in_new_chunk(edit self, size: Size, alignment: Alignment) -> Size {
+fn Arena.place_in_new_chunk(edit self, size: Size, alignment: Alignment) -> Block {
+  claim succeeds == (old self).fits_new_chunk(size, alignment)
+  claim if succeeds {
+    @has_added(result, size, alignment, old self)
+  } else {
+    identical(self, old self)
+  }
+
   start = @frontier
   after_header = start + chunk_header_size
   offset = after_header + padding_at(after_header, alignment)
@@ -124,7 +172,8 @@ fn Arena.place_in_new_chunk(edit self, size: Size, alignment: Alignment) -> Size
   @catalog.remember(Gap { offset: after_header, size: offset - after_header, cause: :padding })
   @region.store_le64(start, u64(@frontier - start))
   @chunk_count += 1
-  offset
+  @chunk_starts = proof_only(@chunk_starts + [start])
+  @given.add(offset, size)
 }
 
 // Abandoning the open chunk for a large block could waste most of it.
@@ -140,6 +189,9 @@ pub fn Arena.store(edit self, bytes: [u8], alignment: Alignment = 1) -> Block fa
   claim if (old self).has_ample_room(bytes.size, alignment) { succeeds }
   claim if succeeds { (old self).is_in_tightest_gap(result, alignment) }
   claim @forgot_only_smallest_since(old self)
+  claim @blocks() == (old self).blocks() + if succeeds { [result] } else { [] }
+  claim if succeeds { @is_apart(result, (old self).blocks()) }
+  claim every kept in (old self).blocks() { @bytes(kept) == (old self).bytes(kept) }
   claim never allocates
 
   block = @allocate(bytes.size, alignment)
@@ -160,7 +212,7 @@ pub fn Arena.bytes(self, block: Block) -> edit [u8] {
 pub fn Arena.report(self) -> Report {
   Report {
     region_size: @region.size,
-    requested: @requested,
+    requested: @given.total_size,
     remembered: GapBytes {
       padding: @catalog.remembered_bytes(:padding),
       chunk_ends: @catalog.remembered_bytes(:chunk_end),
@@ -205,10 +257,13 @@ fn Arena.chunk_size_at(self, start: Int) -> Size? {
 
 // Releases every block without visiting them, and keeps the region for the next ones.
 pub fn Arena.release_all(edit self) {
+  claim @blocks() == []
+
   @catalog.clear()
   @cursor = 0
   @limit = 0
   @frontier = 0
   @chunk_count = 0
-  @requested = 0
+  @chunk_starts = proof_only([])
+  @given = GivenBlocks {}
 }

@@ -8,18 +8,29 @@ pub spec fn Arena.options(self) -> Options {
   Options { chunk_size: @chunk_size, max_gaps: u8(@catalog.contents().capacity) }
 }
 
+// Every block that has been returned since the last release, from the oldest to the newest.
+pub spec fn Arena.blocks(self) -> [Block] { @given.blocks }
+
 pub spec fn Arena.remembered_gaps(self) -> [Gap] { @catalog.contents().remembered }
 
 pub spec fn Arena.has_gap_for(self, size: Int, alignment: Alignment) -> Bool {
   any gap in @remembered_gaps() { gap.can_hold(size, alignment) }
 }
 
+spec fn Arena.fits_open_chunk(self, size: Int, alignment: Alignment) -> Bool {
+  next_aligned(@cursor, alignment) + size <= @limit
+}
+
+spec fn Arena.fits_new_chunk(self, size: Int, alignment: Alignment) -> Bool {
+  next_aligned(@frontier + chunk_header_size, alignment) + size <= @region.size
+}
+
 // Whether a block is empty, or fits a remembered gap, the open chunk or a new chunk.
 pub spec fn Arena.has_room(self, size: Int, alignment: Alignment) -> Bool {
   size == 0
     or @has_gap_for(size, alignment)
-    or next_aligned(@cursor, alignment) + size <= @limit
-    or next_aligned(@frontier + chunk_header_size, alignment) + size <= @region.size
+    or @fits_open_chunk(size, alignment)
+    or @fits_new_chunk(size, alignment)
 }
 
 // Whether a block would fit after the last chunk, even with the most padding that it could need.
@@ -41,4 +52,71 @@ pub spec fn Arena.is_in_tightest_gap(self, block: Block, alignment: Alignment) -
 // Whether each gap that has been forgotten since then had to go, and is no larger than any kept.
 pub spec fn Arena.forgot_only_smallest_since(self, before: Arena) -> Bool {
   @catalog.contents().forgot_only_smallest_since(before.catalog.contents())
+}
+
+pub spec fn Block.covers(self, byte: Int) -> Bool { @offset <= byte < @offset + @size }
+
+// Whether the two share a byte. If they do, they share the one where the later of them starts.
+pub spec fn Block.overlaps(self, other: Block) -> Bool {
+  byte = max(@offset, other.offset)
+  @covers(byte) and other.covers(byte)
+}
+
+// Whether a block is inside the region, and shares no byte with these others or with a header.
+pub spec fn Arena.is_apart(self, block: Block, others: [Block]) -> Bool {
+  block.offset + block.size <= @region.size
+    and (every other in others { not block.overlaps(other) })
+    and every start in @chunk_starts { not block.overlaps(header_at(start)) }
+}
+
+spec fn header_at(start: Size) -> Block { Block { offset: start, size: chunk_header_size } }
+
+// A byte can be in a block, in a header, in a gap or in the free part of the open chunk.
+spec fn Arena.count_uses(self, byte: Int) -> Int {
+  @given.blocks.count(block => block.covers(byte))
+    + @chunk_starts.count(start => header_at(start).covers(byte))
+    + @catalog.contents().gaps_covering(byte)
+    + Int(@cursor <= byte < @limit)
+}
+
+// A gap's last byte has a use, so it's in a chunk.
+proof fn gaps_lie_in_chunks(arena: Arena) {
+  claim every gap in arena.remembered_gaps() { gap.offset + gap.size <= arena.frontier } by {
+    prove arena.count_uses(gap.offset + gap.size - 1) > 0
+  }
+}
+
+// What each way of placing a block does.
+spec fn Arena.has_added(
+  self,
+  block: Block,
+  size: Int,
+  alignment: Alignment,
+  before: Arena,
+) -> Bool {
+  block.size == size
+    and block.offset % alignment == 0
+    and @blocks() == before.blocks() + [block]
+    and @forgot_only_smallest_since(before)
+    and before.frontier <= @frontier
+    and @region[..before.frontier] == before.region[..before.frontier]
+}
+
+// A byte that a block shared would have two uses.
+proof fn block_is_apart(arena: Arena, at: Int) {
+  require 0 <= at < arena.blocks().size
+  claim arena.is_apart(arena.blocks()[at], arena.blocks()[..at])
+
+  block = arena.blocks()[at]
+  prove every i in 0..at { not block.overlaps(arena.blocks()[i]) } by {
+    byte = max(block.offset, arena.blocks()[i].offset)
+    prove arena.count_uses(byte) <= 1
+    prove arena.blocks().count(each => each.covers(byte))
+      == arena.blocks()[..at].count(each => each.covers(byte))
+        + arena.blocks()[at..].count(each => each.covers(byte))
+  }
+
+  prove every start in arena.chunk_starts { not block.overlaps(header_at(start)) } by {
+    prove arena.count_uses(max(block.offset, start)) <= 1
+  }
 }
