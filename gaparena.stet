@@ -66,6 +66,11 @@ pub type Arena {
   // Each byte of the chunks has exactly one use, and no other byte has any.
   claim every byte: Int { @count_uses(byte) == Int(0 <= byte < @frontier) }
   claim every block in @given.blocks { block.offset + block.size <= @frontier }
+  claim @frontier
+    == @given.total_size
+      + @catalog.contents().bytes()
+      + @chunk_count * chunk_header_size
+      + (@limit - @cursor)
   claim every method except [bytes] {
     @region_size() == (old self).region_size() and @options() == (old self).options()
   }
@@ -210,6 +215,20 @@ pub fn Arena.bytes(self, block: Block) -> edit [u8] {
 // Each figure is counted by itself, and none is what's left over from the others, so a byte that
 // went missing would show in their sum.
 pub fn Arena.report(self) -> Report {
+  claim result.requested
+      + result.remembered.padding
+      + result.remembered.chunk_ends
+      + result.forgotten.padding
+      + result.forgotten.chunk_ends
+      + result.bookkeeping
+      + result.untouched
+    == @region_size()
+  claim result.region_size == @region_size() and result.untouched >= 0
+  claim result.requested == @blocks().sum(block => block.size)
+  claim is_total_of(result.remembered, @remembered_gaps())
+  claim is_total_of(result.forgotten, @forgotten_gaps())
+  claim result.bookkeeping == chunk_header_size * @chunk_starts.size
+
   Report {
     region_size: @region.size,
     requested: @given.total_size,

@@ -13,6 +13,13 @@ pub spec fn Arena.blocks(self) -> [Block] { @given.blocks }
 
 pub spec fn Arena.remembered_gaps(self) -> [Gap] { @catalog.contents().remembered }
 
+pub spec fn Arena.forgotten_gaps(self) -> [Gap] { @catalog.contents().forgotten }
+
+pub spec fn is_total_of(bytes: GapBytes, listed: [Gap]) -> Bool {
+  bytes.padding == gaps.total_size(listed, :padding)
+    and bytes.chunk_ends == gaps.total_size(listed, :chunk_end)
+}
+
 pub spec fn Arena.has_gap_for(self, size: Int, alignment: Alignment) -> Bool {
   any gap in @remembered_gaps() { gap.can_hold(size, alignment) }
 }
