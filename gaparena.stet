@@ -61,7 +61,10 @@ pub type Arena {
   given: GivenBlocks = GivenBlocks {},
 }
   claim @cursor <= @limit <= @frontier <= @region.size
-  claim @chunk_count == @chunk_starts.size
+  claim @chunk_count == @chunk_starts.size and @chunk_start(0) == 0
+  claim every i, start in @chunk_starts {
+    start + chunk_header_size < @chunk_start(i + 1) <= @frontier
+  }
 
   // Each byte of the chunks has exactly one use, and no other byte has any.
   claim every byte: Int { @count_uses(byte) == Int(0 <= byte < @frontier) }
@@ -71,6 +74,9 @@ pub type Arena {
       + @catalog.contents().bytes()
       + @chunk_count * chunk_header_size
       + (@limit - @cursor)
+  claim every method except [bytes] {
+    if (old self).has_intact_headers() { @has_intact_headers() }
+  }
   claim every method except [bytes] {
     @region_size() == (old self).region_size() and @options() == (old self).options()
   }
@@ -87,7 +93,7 @@ inline fn GivenBlocks.add(edit self, offset: Size, size: Size) -> Block {
 
 pub fn Arena.new(region_size: Size, options: Options = Options {}) -> Arena {
   claim result.region_size() == region_size and result.options() == options
-  claim result.blocks() == []
+  claim result.blocks() == [] and result.has_intact_headers()
 
   Arena {
     region: List.filled(region_size, u8(0)),
@@ -152,6 +158,7 @@ inline fn Arena.place_in_open_chunk(edit self, size: Size, alignment: Alignment)
 }
 
 fn Arena.place_in_new_chunk(edit self, size: Size, alignment: Alignment) -> Block {
+  proved require size > 0
   claim succeeds == (old self).fits_new_chunk(size, alignment)
   claim if succeeds {
     @has_added(result, size, alignment, old self)
@@ -255,9 +262,19 @@ pub fn Arena.gaps(self) -> List<Gap> {
 
 // Lists the chunks' sizes, including their headers, from the start of the region.
 pub fn Arena.chunk_sizes(self) -> List<Size> {
+  claim if @has_intact_headers() {
+    result.size == @chunk_count
+      and every i, size in result { size == @chunk_start(i + 1) - @chunk_start(i) }
+  }
+
   var sizes = List<Size>(), start = 0
   while start < @frontier {
     decreases @frontier - start
+    invariant if @has_intact_headers() {
+      sizes.size <= @chunk_count
+        and start == @chunk_start(sizes.size)
+        and every i, size in sizes { size == @chunk_start(i + 1) - @chunk_start(i) }
+    }
 
     size = @chunk_size_at(start) else panic("a stale or made-up block overwrote a chunk's header")
     sizes.push(size)

@@ -76,6 +76,14 @@ pub spec fn Arena.is_apart(self, block: Block, others: [Block]) -> Bool {
     and every start in @chunk_starts { not block.overlaps(header_at(start)) }
 }
 
+// Whether each header holds its chunk's size. Only a write to a stale or made-up block ends that.
+pub spec fn Arena.has_intact_headers(self) -> Bool {
+  every i, start in @chunk_starts { @region.load_le64(start) == @chunk_start(i + 1) - start }
+}
+
+// After the last chunk, this is where the next would start.
+spec fn Arena.chunk_start(self, index: Int) -> Int { @chunk_starts.get(index) else @frontier }
+
 spec fn header_at(start: Size) -> Block { Block { offset: start, size: chunk_header_size } }
 
 // A byte can be in a block, in a header, in a gap or in the free part of the open chunk.
@@ -107,6 +115,13 @@ spec fn Arena.has_added(
     and @forgot_only_smallest_since(before)
     and before.frontier <= @frontier
     and @region[..before.frontier] == before.region[..before.frontier]
+}
+
+// At any time, no block shares a byte with an earlier one or with a header.
+pub proof fn blocks_are_apart(arena: Arena) {
+  claim every at, block in arena.blocks() { arena.is_apart(block, arena.blocks()[..at]) } by {
+    block_is_apart(arena, at)
+  }
 }
 
 // A byte that a block shared would have two uses.
