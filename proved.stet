@@ -1,7 +1,9 @@
 // Laws about several calls, each as a function that makes them. This file is only here for its
 // proofs, and the package's users can't import it.
 
-import ./gaparena { Alignment, Arena, Block }
+import ./gaparena { Alignment, Arena, Block, Options }
+
+pub data Request { size: Size, alignment: Alignment }
 
 // A write to one block changes no other block, and no header.
 pub fn write_to_block(edit arena: Arena, block: Block, bytes: [u8]) {
@@ -15,4 +17,54 @@ pub fn write_to_block(edit arena: Arena, block: Block, bytes: [u8]) {
 
   proof gaparena.blocks_are_apart(arena)
   arena.bytes(block).copy_from(bytes)
+}
+
+// Until the next release, `bytes` accepts a block and finds what was stored in it.
+pub fn store_then_store_more(
+  edit arena: Arena,
+  first: [u8],
+  later: [(List<u8>, Alignment)],
+) -> Bool {
+  claim result
+
+  block = arena.store(first) catch _ { return true }
+  for (bytes, alignment) in later {
+    invariant arena.blocks().has(block) and arena.bytes(block) == first
+
+    _ = arena.store(bytes, alignment) catch _ { continue }
+  }
+
+  arena.bytes(block) == first
+}
+
+// A released arena gives the same blocks and refusals as a new one, for any run of requests.
+pub fn released_acts_as_new(
+  edit released: Arena,
+  region_size: Size,
+  options: Options,
+  requests: [Request],
+) -> Bool {
+  proved require released.region_size() == region_size and released.options() == options
+  claim result
+
+  released.release_all()
+  var fresh = Arena(region_size, options)
+  for request in requests {
+    invariant released.has_layout_of(fresh)
+
+    if not allocate_in_both(edit released, edit fresh, request) { return false }
+  }
+
+  released.report() == fresh.report()
+}
+
+fn allocate_in_both(edit one: Arena, edit other: Arena, request: Request) -> Bool {
+  proved require one.has_layout_of(other)
+  claim result and one.has_layout_of(other)
+
+  block_or_none(edit one, request) == block_or_none(edit other, request)
+}
+
+fn block_or_none(edit arena: Arena, request: Request) -> Block? {
+  arena.allocate(request.size, request.alignment) catch _ { return none }
 }
