@@ -2,6 +2,9 @@
 
 pub type Alignment = Int where it.is_power_of_two()
 
+// Adding any alignment to one of these still fits in an Int.
+type Offset = Int where 0 <= it < 1 << 62
+
 // The first multiple of the alignment that's at or after an offset.
 pub spec fn next_aligned(offset: Int, alignment: Int) -> Int {
   opaque
@@ -13,14 +16,14 @@ pub spec fn next_aligned(offset: Int, alignment: Int) -> Int {
 }
 
 // Returns how many bytes lie between an offset and the next multiple of the alignment.
-pub inline fn padding_at(offset: Int, alignment: Alignment) -> Int {
+pub inline fn padding_at(offset: Offset, alignment: Alignment) -> Int {
   claim 0 <= result < alignment
-  claim if 0 <= offset < 1 << 62 { (offset + result) % alignment == 0 }
-  claim if 0 <= offset < 1 << 62 { offset + result == next_aligned(offset, alignment) }
+  claim (offset + result) % alignment == 0
+  claim offset + result == next_aligned(offset, alignment)
 
   // The prover knows the usual way to round up, which takes more instructions.
   mask = alignment - 1
-  prove if 0 <= offset < 1 << 62 { offset + (-offset & mask) == (offset + mask) & ~mask } by bits
+  prove offset + (-offset & mask) == (offset + mask) & ~mask by bits
   -offset & mask
 }
 

@@ -6,14 +6,14 @@ import ./contents { Contents }
 import ./gap { Cause, Gap, first_fit, total_size }
 
 // The largest Size, which no region is larger than.
-const max_size = 1 << 56
+pub const max_size = 1 << 56
 
 pub type Catalog { bins: Bins, forgotten: Forgotten = Forgotten {} }
+  claim @contents().bytes() <= max_size
   claim every gap in @bins.gaps { gap.size > 0 and gap.offset + gap.size <= max_size }
 
-type Forgotten { bytes_by_cause: [Int; 2] = [0, 0], gaps: ProofOnly<List<Gap>> = proof_only([]) }
-  claim @bytes_by_cause[Int(Cause.padding)] == total_size(@gaps, :padding)
-  claim @bytes_by_cause[Int(Cause.chunk_end)] == total_size(@gaps, :chunk_end)
+type Forgotten { bytes_by_cause: [Size; 2] = [0, 0], gaps: ProofOnly<List<Gap>> = proof_only([]) }
+  claim every cause: Cause { @bytes_by_cause[Int(cause)] == total_size(@gaps, cause) }
 
 pub spec fn Catalog.contents(self) -> Contents {
   Contents { capacity: @bins.capacity, remembered: @bins.gaps, forgotten: @forgotten.gaps }
@@ -34,7 +34,7 @@ pub fn Catalog.clear(edit self) {
 
 // A full catalog forgets its smallest gap, which is the new one if no other is smaller.
 pub inline fn Catalog.remember(edit self, gap: Gap) {
-  proved require gap.offset + gap.size <= max_size
+  proved require gap.offset + gap.size <= max_size and @contents().bytes() + gap.size <= max_size
   claim @contents() == (old self).contents().remembering(gap)
 
   proof unfold @contents().remembering(gap)
@@ -80,19 +80,29 @@ pub fn Catalog.gaps(self) -> List<Gap> {
   @bins.list()
 }
 
-pub fn Catalog.remembered_bytes(self, cause: Cause) -> Int {
+pub fn Catalog.remembered_bytes(self, cause: Cause) -> Size {
   claim result == total_size(@contents().remembered, cause)
 
-  @gaps().filter(gap => gap.cause == cause).sum(gap => gap.size)
+  var total: Size = 0
+  remembered = @gaps()
+  for at, gap in remembered {
+    invariant total == total_size(remembered[..at], cause)
+
+    prove total_size(remembered[..at + 1], cause) <= total_size(remembered, cause)
+    if gap.cause == cause { total += gap.size }
+  }
+
+  total
 }
 
-pub fn Catalog.forgotten_bytes(self, cause: Cause) -> Int {
-  claim result == total_size(@contents().forgotten, cause) by { cases cause }
+pub fn Catalog.forgotten_bytes(self, cause: Cause) -> Size {
+  claim result == total_size(@contents().forgotten, cause)
 
   @forgotten.bytes_by_cause[Int(cause)]
 }
 
 inline fn Forgotten.add(edit self, gap: Gap) {
+  proved require @bytes_by_cause[Int(gap.cause)] + gap.size <= max_size
   claim @gaps == old @gaps + [gap]
 
   @bytes_by_cause[Int(gap.cause)] += gap.size

@@ -5,8 +5,11 @@ pub module
 
 part rules
 
+must only panic explicitly
+must terminate
+
 import ./alignment as alignments { next_aligned, padding_at }
-import ./catalog { Catalog }
+import ./catalog { Catalog, max_size }
 import ./gap as gaps
 import ./report
 
@@ -56,12 +59,12 @@ pub type Arena {
   // Chunks cover the region up to here.
   frontier: Size = 0,
 
-  chunk_count: Size = 0,
+  header_bytes: Size = 0,
   chunk_starts: ProofOnly<List<Size>> = proof_only([]),
   given: GivenBlocks = GivenBlocks {},
 }
   claim @cursor <= @limit <= @frontier <= @region.size
-  claim @chunk_count == @chunk_starts.size and @chunk_start(0) == 0
+  claim @header_bytes == chunk_header_size * @chunk_starts.size and @chunk_start(0) == 0
   claim every i, start in @chunk_starts {
     start + chunk_header_size < @chunk_start(i + 1) <= @frontier
   }
@@ -70,10 +73,7 @@ pub type Arena {
   claim every byte: Int { @count_uses(byte) == Int(0 <= byte < @frontier) }
   claim every block in @given.blocks { block.offset + block.size <= @frontier }
   claim @frontier
-    == @given.total_size
-      + @catalog.contents().bytes()
-      + @chunk_count * chunk_header_size
-      + (@limit - @cursor)
+    == @given.total_size + @catalog.contents().bytes() + @header_bytes + (@limit - @cursor)
   claim every method except [bytes] {
     if (old self).has_intact_headers() { @has_intact_headers() }
   }
@@ -86,6 +86,8 @@ type GivenBlocks { total_size: Size = 0, blocks: ProofOnly<List<Block>> = proof_
   claim @total_size == @blocks.sum(block => block.size)
 
 inline fn GivenBlocks.add(edit self, offset: Size, size: Size) -> Block {
+  proved require @total_size + size <= max_size
+
   @total_size += size
   @blocks = proof_only(@blocks + [Block { offset, size }])
   Block { offset, size }
@@ -115,6 +117,7 @@ pub fn Arena.allocate(edit self, size: Size, alignment: Alignment = 1) -> Block 
   claim if succeeds { @is_apart(result, (old self).blocks()) }
   claim every kept in (old self).blocks() { @bytes(kept) == (old self).bytes(kept) }
   claim never allocates
+  claim never panics
 
   if size == 0 { return @given.add(0, size) }
 
@@ -183,7 +186,7 @@ fn Arena.place_in_new_chunk(edit self, size: Size, alignment: Alignment) -> Bloc
 
   @catalog.remember(Gap { offset: after_header, size: offset - after_header, cause: :padding })
   @region.store_le64(start, u64(@frontier - start))
-  @chunk_count += 1
+  @header_bytes += chunk_header_size
   @chunk_starts = proof_only(@chunk_starts + [start])
   @given.add(offset, size)
 }
@@ -205,6 +208,7 @@ pub fn Arena.store(edit self, bytes: [u8], alignment: Alignment = 1) -> Block fa
   claim if succeeds { @is_apart(result, (old self).blocks()) }
   claim every kept in (old self).blocks() { @bytes(kept) == (old self).bytes(kept) }
   claim never allocates
+  claim never panics
 
   block = @allocate(bytes.size, alignment)
   @bytes(block).copy_from(bytes)
@@ -214,7 +218,8 @@ pub fn Arena.store(edit self, bytes: [u8], alignment: Alignment = 1) -> Block fa
 // Returns a block's bytes, to read or to change in place. The block has to have come from this
 // arena since its last release. Blocks have no headers, so only one beyond the chunks is caught.
 pub fn Arena.bytes(self, block: Block) -> edit [u8] {
-  require block.offset + block.size <= @frontier
+  // The second comparison always holds. It spares a caller from proving that the range is valid.
+  require block.offset + block.size <= @frontier <= @region.size
 
   @region[block.offset..block.offset + block.size]
 }
@@ -247,7 +252,7 @@ pub fn Arena.report(self) -> Report {
       padding: @catalog.forgotten_bytes(:padding),
       chunk_ends: @catalog.forgotten_bytes(:chunk_end),
     },
-    bookkeeping: @chunk_count * chunk_header_size,
+    bookkeeping: @header_bytes,
     untouched: (@limit - @cursor) + (@region.size - @frontier),
   }
 }
@@ -263,7 +268,7 @@ pub fn Arena.gaps(self) -> List<Gap> {
 // Lists the chunks' sizes, including their headers, from the start of the region.
 pub fn Arena.chunk_sizes(self) -> List<Size> {
   claim if @has_intact_headers() {
-    result.size == @chunk_count
+    result.size == @chunk_starts.size
       and every i, size in result { size == @chunk_start(i + 1) - @chunk_start(i) }
   }
 
@@ -271,7 +276,7 @@ pub fn Arena.chunk_sizes(self) -> List<Size> {
   while start < @frontier {
     decreases @frontier - start
     invariant if @has_intact_headers() {
-      sizes.size <= @chunk_count
+      sizes.size <= @chunk_starts.size
         and start == @chunk_start(sizes.size)
         and every i, size in sizes { size == @chunk_start(i + 1) - @chunk_start(i) }
     }
@@ -299,7 +304,7 @@ pub fn Arena.release_all(edit self) {
   @cursor = 0
   @limit = 0
   @frontier = 0
-  @chunk_count = 0
+  @header_bytes = 0
   @chunk_starts = proof_only([])
   @given = GivenBlocks {}
 }

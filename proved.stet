@@ -8,6 +8,7 @@ pub data Request { size: Size, alignment: Alignment }
 // A write to one block changes no other block, and no header.
 pub fn write_to_block(edit arena: Arena, block: Block, bytes: [u8]) {
   proved require arena.blocks().has(block) and bytes.size == block.size
+  claim never panics
   claim arena.bytes(block) == bytes and arena.blocks() == (old arena).blocks()
   claim every other in arena.blocks() {
     other == block or arena.bytes(other) == (old arena).bytes(other)
@@ -19,6 +20,14 @@ pub fn write_to_block(edit arena: Arena, block: Block, bytes: [u8]) {
   arena.bytes(block).copy_from(bytes)
 }
 
+// The package's one `panic` is out of reach while the headers are intact.
+pub fn list_chunks(arena: Arena) -> List<Size> {
+  proved require arena.has_intact_headers()
+  claim never panics
+
+  arena.chunk_sizes()
+}
+
 // Until the next release, `bytes` accepts a block and finds what was stored in it.
 pub fn store_then_store_more(
   edit arena: Arena,
@@ -26,6 +35,7 @@ pub fn store_then_store_more(
   later: [(List<u8>, Alignment)],
 ) -> Bool {
   claim result
+  claim never panics
 
   block = arena.store(first) catch _ { return true }
   for (bytes, alignment) in later {
@@ -46,6 +56,7 @@ pub fn released_acts_as_new(
 ) -> Bool {
   proved require released.region_size() == region_size and released.options() == options
   claim result
+  claim never panics
 
   released.release_all()
   var fresh = Arena(region_size, options)

@@ -3,7 +3,7 @@
 import unicode
 
 // The bytes in gaps, by why they were skipped.
-pub data GapBytes { padding: Int, chunk_ends: Int }
+pub data GapBytes { padding: Size, chunk_ends: Size }
 
 pub fn GapBytes.total(self) -> Int { @padding + @chunk_ends }
 
