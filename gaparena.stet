@@ -3,13 +3,14 @@
 
 pub module
 
-part rules
+part layout, rules
 
 must only panic explicitly
 must terminate
 
 import ./alignment as alignments { next_aligned, padding_at }
 import ./catalog { Catalog, max_size }
+import ./contents { Contents }
 import ./gap as gaps
 import ./report
 
@@ -95,6 +96,7 @@ inline fn GivenBlocks.add(edit self, offset: Size, size: Size) -> Block {
 
 pub fn Arena.new(region_size: Size, options: Options = Options {}) -> Arena {
   claim result.region_size() == region_size and result.options() == options
+  claim result.layout() == new_layout(region_size, options)
   claim result.blocks() == [] and result.has_intact_headers()
 
   Arena {
@@ -109,6 +111,7 @@ pub fn Arena.new(region_size: Size, options: Options = Options {}) -> Arena {
 pub fn Arena.allocate(edit self, size: Size, alignment: Alignment = 1) -> Block fails OutOfSpace {
   claim if succeeds { result.size == size and result.offset % alignment == 0 }
   claim if fails { identical(self, old self) }
+  claim @layout() == (old self).layout().allocating(size, alignment)
   claim succeeds == (old self).has_room(size, alignment)
   claim if (old self).has_ample_room(size, alignment) { succeeds }
   claim if succeeds { (old self).is_in_tightest_gap(result, alignment) }
@@ -130,6 +133,8 @@ pub fn Arena.allocate(edit self, size: Size, alignment: Alignment = 1) -> Block 
 }
 
 inline fn Arena.place_in_gap(edit self, size: Size, alignment: Alignment) -> Block? {
+  claim (old self).layout().placing_in_gap(size, alignment)
+    == if result is none { none } else { some(@layout()) }
   claim (result is not none) == (old self).has_gap_for(size, alignment)
   claim if result is some(block) { (old self).is_in_tightest_gap(block, alignment) }
   claim if result is some(block) {
@@ -144,6 +149,8 @@ inline fn Arena.place_in_gap(edit self, size: Size, alignment: Alignment) -> Blo
 }
 
 inline fn Arena.place_in_open_chunk(edit self, size: Size, alignment: Alignment) -> Block? {
+  claim (old self).layout().placing_in_open_chunk(size, alignment)
+    == if result is none { none } else { some(@layout()) }
   claim (result is not none) == (old self).fits_open_chunk(size, alignment)
   claim if result is some(block) {
     @has_added(block, size, alignment, old self)
@@ -162,6 +169,8 @@ inline fn Arena.place_in_open_chunk(edit self, size: Size, alignment: Alignment)
 
 fn Arena.place_in_new_chunk(edit self, size: Size, alignment: Alignment) -> Block {
   proved require size > 0
+  claim (old self).layout().placing_in_new_chunk(size, alignment)
+    == if fails { none } else { some(@layout()) }
   claim succeeds == (old self).fits_new_chunk(size, alignment)
   claim if succeeds {
     @has_added(result, size, alignment, old self)
@@ -200,6 +209,7 @@ fn needs_own_chunk(size_with_header_and_padding: Int, chunk_size: Size) -> Bool 
 pub fn Arena.store(edit self, bytes: [u8], alignment: Alignment = 1) -> Block fails OutOfSpace {
   claim if succeeds { @bytes(result) == bytes and result.offset % alignment == 0 }
   claim if fails { identical(self, old self) }
+  claim @layout() == (old self).layout().allocating(bytes.size, alignment)
   claim succeeds == (old self).has_room(bytes.size, alignment)
   claim if (old self).has_ample_room(bytes.size, alignment) { succeeds }
   claim if succeeds { (old self).is_in_tightest_gap(result, alignment) }
@@ -298,7 +308,7 @@ fn Arena.chunk_size_at(self, start: Int) -> Size? {
 
 // Releases every block without visiting them, and keeps the region for the next ones.
 pub fn Arena.release_all(edit self) {
-  claim @blocks() == []
+  claim @blocks() == [] and @layout() == new_layout(@region_size(), @options())
 
   @catalog.clear()
   @cursor = 0

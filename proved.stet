@@ -61,7 +61,7 @@ pub fn released_acts_as_new(
   released.release_all()
   var fresh = Arena(region_size, options)
   for request in requests {
-    invariant released.has_layout_of(fresh)
+    invariant released.layout() == fresh.layout()
 
     if not allocate_in_both(edit released, edit fresh, request) { return false }
   }
@@ -70,8 +70,8 @@ pub fn released_acts_as_new(
 }
 
 fn allocate_in_both(edit one: Arena, edit other: Arena, request: Request) -> Bool {
-  proved require one.has_layout_of(other)
-  claim result and one.has_layout_of(other)
+  proved require one.layout() == other.layout()
+  claim result and one.layout() == other.layout()
 
   block_or_none(edit one, request) == block_or_none(edit other, request)
 }

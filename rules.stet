@@ -61,16 +61,6 @@ pub spec fn Arena.forgot_only_smallest_since(self, before: Arena) -> Bool {
   @catalog.contents().forgot_only_smallest_since(before.catalog.contents())
 }
 
-// Whether two arenas are alike, apart from what's written in their regions.
-pub spec fn Arena.has_layout_of(self, other: Arena) -> Bool {
-  @region.size == other.region.size
-    and @chunk_size == other.chunk_size
-    and @catalog.contents() == other.catalog.contents()
-    and (@cursor, @limit, @frontier) == (other.cursor, other.limit, other.frontier)
-    and @chunk_starts == other.chunk_starts
-    and @blocks() == other.blocks()
-}
-
 pub spec fn Block.covers(self, byte: Int) -> Bool { @offset <= byte < @offset + @size }
 
 // Whether the two share a byte. If they do, they share the one where the later of them starts.
