@@ -94,7 +94,6 @@ pub fn Bins.reset(edit self, capacity: u8) {
 
   @first_vacant = capacity
   @capacity = capacity
-  proof zero_has_no_bits()
 }
 
 pub inline fn Bins.is_full(self) -> Bool {
@@ -144,20 +143,12 @@ pub inline fn Bins.remove_tightest(edit self, size: Size, alignment: Alignment) 
   }
 
   var bins = @occupied_bins & (u64.max_value() <<% bin_for(size))
-  prove every bin in 0..64 {
-    has_bit(bins, bin) == (has_bit(@occupied_bins, bin) and bin >= bin_of(size))
-  } by bits
 
   prove every i in 0..@gaps.size { has_bit(@occupied_bins, bin_of(@gaps[i].size)) } by {
     smaller_gaps_come_first(@gaps, bin_of(@gaps[i].size))
   }
 
   while bins != 0 {
-    invariant identical(self, old self)
-    invariant every bin in 0..64 {
-      if has_bit(bins, bin) { has_bit(@occupied_bins, bin) }
-    }
-
     invariant every i in 0..@gaps.size {
       if @gaps[i].can_hold(size, alignment) { has_bit(bins, bin_of(@gaps[i].size)) }
     }
@@ -168,7 +159,6 @@ pub inline fn Bins.remove_tightest(edit self, size: Size, alignment: Alignment) 
     proof smaller_gaps_come_first(@gaps, bin)
     while slot != no_slot {
       decreases @gaps.size - at
-      invariant identical(self, old self)
       invariant @comes_from(previous, bin, at) and slot == slot_in_bin(@gaps, @order, at, bin)
       invariant every i in 0..at { not @gaps[i].can_hold(size, alignment) }
 

@@ -84,11 +84,7 @@ pub fn Catalog.remembered_bytes(self, cause: Cause) -> Size {
   claim result == total_size(@contents().remembered, cause)
 
   var total: Size = 0
-  remembered = @gaps()
-  for at, gap in remembered {
-    invariant total == total_size(remembered[..at], cause)
-
-    prove total_size(remembered[..at + 1], cause) <= total_size(remembered, cause)
+  for gap in @gaps() {
     if gap.cause == cause { total += gap.size }
   }
 

@@ -61,6 +61,7 @@ pub fn released_acts_as_new(
   released.release_all()
   var fresh = Arena(region_size, options)
   for request in requests {
+    // The two start with one layout, and that decides each answer and the next layout.
     invariant released.layout() == fresh.layout()
 
     if not allocate_in_both(edit released, edit fresh, request) { return false }

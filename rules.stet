@@ -133,9 +133,6 @@ proof fn block_is_apart(arena: Arena, at: Int) {
   prove every i in 0..at { not block.overlaps(arena.blocks()[i]) } by {
     byte = max(block.offset, arena.blocks()[i].offset)
     prove arena.count_uses(byte) <= 1
-    prove arena.blocks().count(each => each.covers(byte))
-      == arena.blocks()[..at].count(each => each.covers(byte))
-        + arena.blocks()[at..].count(each => each.covers(byte))
   }
 
   prove every start in arena.chunk_starts { not block.overlaps(header_at(start)) } by {
