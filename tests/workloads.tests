@@ -26,7 +26,7 @@ pub fn random_workload(seed: u64) -> Workload {
   Workload { region_size: rng.below(1 << rng.between(7, 14)), options, steps }
 }
 
-// A run that's long enough to fill some fifty chunks of the default size, and usually the region.
+// A run that's long enough to fill dozens of chunks of the default size, and sometimes the region.
 // Most blocks are small, but some leave long chunk ends, and some are near a quarter of a chunk.
 pub fn long_workload(seed: u64) -> Workload {
   var rng = random.new(seed), steps = List<Step>()
