@@ -79,25 +79,53 @@ At worst a request looks at every remembered gap, so keep the catalog small.
 
 ## What's proved
 
-For every call of `allocate` or `store` that returns:
-- A block has the size and the alignment that were asked for, and `store` leaves the given bytes in it.
-- A refusal changes nothing.
-- A request isn't refused if the space after the last chunk could hold a header, the block and the
-  most padding that it could need.
+These hold for every region size, every choice of options and every run of calls, so long as memory
+doesn't run out. The claims are in gaparena.stet, in terms that rules.stet and layout.stet define,
+and those about several calls are in proved.stet.
 
-The compiler also checks that neither call uses the heap.
+- **Size and alignment.** A block has those that were asked for, and `store` leaves the given bytes
+  in it.
+- **No overlap.** A block lies inside the region. Each byte of a chunk is in exactly one block,
+  header, remembered gap, forgotten gap or free part of the open chunk.
+- **Blocks last.** Until the next release, `bytes` accepts a block, and its bytes aren't changed by
+  `allocate`, by `store` or by a write to another block.
+- **Tightest gap first.** If a remembered gap can hold a block that isn't empty, the block goes into
+  the smallest that can. All four steps of "Where a block goes" are followed exactly.
+- **A bounded catalog.** It never holds more than `max_gaps`. A gap is only forgotten when the
+  catalog is full, and it's no larger than any that's kept.
+- **Refusals.** A request is refused exactly when it isn't empty and fits no remembered gap, the
+  open chunk or a new chunk. A refusal changes nothing.
+- **The report.** Its figures are the totals of the blocks, gaps and headers, and with the untouched
+  space they add up to the region's size.
+- **Releasing.** A released arena gives the same blocks, refusals and report as a new one.
+- **No panics or endless loops.** Every call ends, and none panics except on the mistakes below.
+
+The compiler also checks that `allocate` and `store` don't use the heap.
+
+### Where the proofs stop
+
+They cover the blocks that this arena has returned since its last release. A write through a stale
+or made-up block can change another block's bytes or a header, and `bytes` can't tell. It can't
+change where later blocks go, but `chunk_sizes` is only proved right while the headers are intact.
+
+`stet add` still counts one guard, three loops and one `panic`, and says that the claims may rule
+them out. The `panic` is the last mistake below. The rest are covered by the package's
+`must only panic explicitly` and `must terminate` lines, which `stet prove` proves.
+
+## What's checked at run time
+
+These mistakes of a caller panic, as tests/mistakes.tests shows:
+- An alignment that isn't a power of two.
+- A negative size.
+- Passing `bytes` a block that lies beyond the chunks.
+- Calling `chunk_sizes` after a header was overwritten with a size that no chunk there could have.
 
 ## What's only tested
 
-Random runs are compared with a plain arena (tests/plain.tests) and checked for harm
-(tests/rules.tests), and test/long_script.stet fills 128 MiB with seven million blocks. They test that:
-- Blocks stay inside the region, and overlap neither each other, a remembered gap nor a header.
-- The tightest gap that fits is used first, and a request that fits a remembered gap or the open
-  chunk is never refused.
-- The catalog stays within `max_gaps`, and forgets its smallest gap.
-- The report's figures are right, and add up to the region's size.
-- A released arena places blocks as a new one does.
-- Calls end, and don't panic.
+- The default options, the request that an `OutOfSpace` names, and how it and a report are printed.
+- The demo.
 
-An alignment that isn't a power of two, a negative size, or a block that lies beyond the chunks is
-a caller's mistake. Each is checked at run time, and panics.
+The proved rules are tested too. Random runs are compared with a plain arena (tests/plain.tests),
+with small chunks and with the default ones, and checked for harm (tests/rules.tests).
+test/long_script.stet fills 128 MiB with seven million blocks, and test/huge_region.stet uses blocks
+and gaps past 4 GiB.
