@@ -20,6 +20,8 @@
 6. I'm only refused if my block fits no remembered gap, the open chunk or a new one, and a refusal
    changes nothing.
 7. Once I release everything, the arena places blocks just as a new one would.
+8. Until then, I can still reach my block, and only my own writes to it change its bytes, so long as
+   nobody writes through a stale or made-up block.
 
 ## Other rules
 - Among gaps of one size, the newest is used first, and is the first to be forgotten.
