@@ -82,6 +82,12 @@ test "the largest size and alignment are refused without overflowing" {
   expect arena.allocate(1016).offset == 8
 }
 
+test "a request for more than 2^56 bytes is refused" {
+  var arena = small_arena()
+  size = try "99999999999999999".to_int()
+  expect arena.allocate(size) fails OutOfSpace { .. }
+}
+
 test "an empty block takes no space" {
   var arena = Arena(0)
   block = arena.store("", 64)
