@@ -5,6 +5,15 @@ import ./gaparena { Alignment, Arena, Block, Options }
 
 pub data Request { size: Size, alignment: Alignment }
 
+// Any request that isn't a mistake gets a block or a refusal. These are plain Ints, since a
+// function's own claims say nothing of the values that its parameters' types leave out.
+pub fn request_any_size(edit arena: Arena, size: Int, alignment: Int) -> Block {
+  proved require size >= 0 and alignment.is_power_of_two()
+  claim never panics
+
+  arena.allocate(size, alignment)
+}
+
 // A write to one block changes no other block, and no header.
 pub fn write_to_block(edit arena: Arena, block: Block, bytes: [u8]) {
   proved require arena.blocks().has(block) and bytes.size == block.size
