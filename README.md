@@ -117,6 +117,7 @@ them out. The `panic` is the last mistake below. The rest are covered by the pac
 These mistakes of a caller panic, as tests/mistakes.tests shows:
 - An alignment that isn't a power of two.
 - A negative size.
+- A region size or a chunk size over 2^56. A request that large is only refused.
 - Passing `bytes` a block that lies beyond the chunks.
 - Calling `chunk_sizes` after a header was overwritten with a size that no chunk there could have.
 

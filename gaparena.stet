@@ -20,6 +20,9 @@ pub const chunk_header_size = 8
 // A block's offset in the region is a multiple of its alignment.
 pub type Alignment = alignments.Alignment
 
+// How many bytes are asked for. This may come from a caller's input, so it has no upper limit.
+pub type RequestSize = Int where it >= 0
+
 // Bytes that were skipped, and why.
 pub type Gap = gaps.Gap
 pub type Cause = gaps.Cause
@@ -40,7 +43,7 @@ pub data Options {
 }
 
 // The request that the region had no room for.
-pub data OutOfSpace { size: Size, alignment: Alignment }
+pub data OutOfSpace { size: RequestSize, alignment: Alignment }
 
 OutOfSpace is Shown {
   fn text(self) -> Text {
@@ -108,7 +111,8 @@ pub fn Arena.new(region_size: Size, options: Options = Options {}) -> Arena {
 
 // Reserves a block in the tightest remembered gap that fits, or else in the open chunk, or else in
 // a new chunk. It doesn't clear the block's bytes. A refusal changes nothing.
-pub fn Arena.allocate(edit self, size: Size, alignment: Alignment = 1) -> Block fails OutOfSpace {
+pub fn Arena.allocate(edit self, size: RequestSize, alignment: Alignment = 1) -> Block
+    fails OutOfSpace {
   claim if succeeds { result.size == size and result.offset % alignment == 0 }
   claim if fails { identical(self, old self) }
   claim @layout() == (old self).layout().allocating(size, alignment)
@@ -123,6 +127,7 @@ pub fn Arena.allocate(edit self, size: Size, alignment: Alignment = 1) -> Block 
   claim never panics
 
   if size == 0 { return @given.add(0, size) }
+  if size > max_size { fail OutOfSpace { size, alignment } }
 
   block = @place_in_gap(size, alignment)
     else @place_in_open_chunk(size, alignment)

@@ -75,7 +75,7 @@ test "the last chunk takes what's left of the region" {
   expect arena.allocate(1) fails OutOfSpace { size: 1, alignment: 1 }
 }
 
-test "the largest size and alignment are refused without overflowing" {
+test "a huge size or alignment is refused without overflowing" {
   var arena = small_arena()
   expect arena.allocate(each(1, 1 << 56), 1 << 62) fails OutOfSpace { .. }
   expect arena.allocate(1 << 56) fails OutOfSpace { .. }
@@ -84,8 +84,8 @@ test "the largest size and alignment are refused without overflowing" {
 
 test "a request for more than 2^56 bytes is refused" {
   var arena = small_arena()
-  size = try "99999999999999999".to_int()
-  expect arena.allocate(size) fails OutOfSpace { .. }
+  size = each((1 << 56) + 1, 99_999_999_999_999_999, Int.max_value())
+  expect arena.allocate(size, each(1, 1 << 62)) fails OutOfSpace { .. }
 }
 
 test "an empty block takes no space" {

@@ -34,7 +34,7 @@ pub spec fn new_layout(region_size: Size, options: Options) -> Layout {
 }
 
 // A refusal leaves the layout as it was.
-pub spec fn Layout.allocating(self, size: Size, alignment: Alignment) -> Layout {
+pub spec fn Layout.allocating(self, size: RequestSize, alignment: Alignment) -> Layout {
   if size == 0 { return @with_block(0, size) }
   @placing_in_gap(size, alignment)
     else @placing_in_open_chunk(size, alignment)
@@ -42,7 +42,7 @@ pub spec fn Layout.allocating(self, size: Size, alignment: Alignment) -> Layout 
     else self
 }
 
-spec fn Layout.placing_in_gap(self, size: Size, alignment: Alignment) -> Layout? {
+spec fn Layout.placing_in_gap(self, size: RequestSize, alignment: Alignment) -> Layout? {
   opaque
 
   at = try gaps.first_fit(@contents.remembered, size, alignment)
@@ -54,7 +54,7 @@ spec fn Layout.placing_in_gap(self, size: Size, alignment: Alignment) -> Layout?
   Layout { ..self, contents: @contents.filling(at, offset, size) }.with_block(offset, size)
 }
 
-spec fn Layout.placing_in_open_chunk(self, size: Size, alignment: Alignment) -> Layout? {
+spec fn Layout.placing_in_open_chunk(self, size: RequestSize, alignment: Alignment) -> Layout? {
   opaque
 
   offset = next_aligned(@cursor, alignment)
@@ -63,7 +63,7 @@ spec fn Layout.placing_in_open_chunk(self, size: Size, alignment: Alignment) -> 
     .with_block(offset, size)
 }
 
-spec fn Layout.placing_in_new_chunk(self, size: Size, alignment: Alignment) -> Layout? {
+spec fn Layout.placing_in_new_chunk(self, size: RequestSize, alignment: Alignment) -> Layout? {
   opaque
 
   offset = next_aligned(@frontier + chunk_header_size, alignment)

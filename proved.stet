@@ -1,9 +1,9 @@
 // Laws about several calls, each as a function that makes them. This file is only here for its
 // proofs, and the package's users can't import it.
 
-import ./gaparena { Alignment, Arena, Block, Options }
+import ./gaparena { Alignment, Arena, Block, Options, RequestSize }
 
-pub data Request { size: Size, alignment: Alignment }
+pub data Request { size: RequestSize, alignment: Alignment }
 
 // Any request that isn't a mistake gets a block or a refusal. These are plain Ints, since a
 // function's own claims say nothing of the values that its parameters' types leave out.

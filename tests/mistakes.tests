@@ -34,6 +34,13 @@ test "a negative size panics" {
   expect not panics((edit arena) => _ = arena.allocate(0))
 }
 
+test "a region size or a chunk size that's negative or over 2^56 panics" {
+  size = each(-1, (1 << 56) + 1)
+  expect panics((edit arena) => arena = Arena(size))
+  expect panics((edit arena) => arena = Arena(0, gaparena.Options { chunk_size: size }))
+  expect not panics((edit arena) => arena = Arena(0, gaparena.Options { chunk_size: 1 << 56 }))
+}
+
 test "a block beyond the chunks panics, even if it's inside the region" {
   (offset, size) = each((127, 2), (128, 1), (129, 0), (1024, 1), (1 << 56, 1 << 56))
   expect panics((edit arena) => _ = arena.bytes(Block { offset, size }).size)
