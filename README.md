@@ -94,7 +94,7 @@ and those about several calls are in proved.stet.
 - **A bounded catalog.** It never holds more than `max_gaps`. A gap is only forgotten when the
   catalog is full, and it's no larger than any that's kept.
 - **Refusals.** A request is refused exactly when it isn't empty and fits no remembered gap, the
-  open chunk or a new chunk. A refusal changes nothing.
+  open chunk or a new chunk. A refusal names that request, and changes nothing.
 - **The report.** Its figures are the totals of the blocks, gaps and headers, and with the untouched
   space they add up to the region's size.
 - **Releasing.** A released arena gives the same blocks, refusals and report as a new one.
@@ -123,7 +123,7 @@ These mistakes of a caller panic, as tests/mistakes.tests shows:
 
 ## What's only tested
 
-- The default options, the request that an `OutOfSpace` names, and how it and a report are printed.
+- The default options, and how a refusal and a report are printed.
 - The demo.
 
 The proved rules are tested too. Random runs are compared with a plain arena (tests/plain.tests),

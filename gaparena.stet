@@ -115,6 +115,7 @@ pub fn Arena.allocate(edit self, size: RequestSize, alignment: Alignment = 1) ->
     fails OutOfSpace {
   claim if succeeds { result.size == size and result.offset % alignment == 0 }
   claim if fails { identical(self, old self) }
+  claim if fails OutOfSpace(refused) { refused == OutOfSpace { size, alignment } }
   claim @layout() == (old self).layout().allocating(size, alignment)
   claim succeeds == (old self).has_room(size, alignment)
   claim if (old self).has_ample_room(size, alignment) { succeeds }
@@ -214,6 +215,7 @@ fn needs_own_chunk(size_with_header_and_padding: Int, chunk_size: Size) -> Bool 
 pub fn Arena.store(edit self, bytes: [u8], alignment: Alignment = 1) -> Block fails OutOfSpace {
   claim if succeeds { @bytes(result) == bytes and result.offset % alignment == 0 }
   claim if fails { identical(self, old self) }
+  claim if fails OutOfSpace(refused) { refused == OutOfSpace { size: bytes.size, alignment } }
   claim @layout() == (old self).layout().allocating(bytes.size, alignment)
   claim succeeds == (old self).has_room(bytes.size, alignment)
   claim if (old self).has_ample_room(bytes.size, alignment) { succeeds }

@@ -75,6 +75,12 @@ test "the last chunk takes what's left of the region" {
   expect arena.allocate(1) fails OutOfSpace { size: 1, alignment: 1 }
 }
 
+test "a refusal names the size and the alignment that were asked for" {
+  var arena = Arena(20)
+  expect arena.allocate(5, 16) fails OutOfSpace { size: 5, alignment: 16 }
+  expect arena.store("width", 16) fails OutOfSpace { size: 5, alignment: 16 }
+}
+
 test "a huge size or alignment is refused without overflowing" {
   var arena = small_arena()
   expect arena.allocate(each(1, 1 << 56), 1 << 62) fails OutOfSpace { .. }
