@@ -278,6 +278,7 @@ pub fn Arena.report(self) -> Report {
 pub fn Arena.gaps(self) -> List<Gap> {
   claim result == @remembered_gaps() and result.size <= @options().max_gaps
   claim gaps.is_smallest_first(result)
+  claim never panics
 
   @catalog.gaps()
 }
