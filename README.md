@@ -97,7 +97,8 @@ and those about several calls are in proved.stet.
   open chunk or a new chunk. A refusal names that request, and changes nothing.
 - **The report.** Its figures are the totals of the blocks, gaps and headers, and with the untouched
   space they add up to the region's size.
-- **Releasing.** A released arena gives the same blocks, refusals and report as a new one.
+- **Releasing.** A released arena gives the same blocks, refusals and report as a new one, but
+  its old bytes are still there.
 - **No panics or endless loops.** Every call ends, and none panics except on the mistakes below.
 
 The compiler also checks that `allocate` and `store` don't use the heap.

@@ -317,6 +317,7 @@ fn Arena.chunk_size_at(self, start: Int) -> Size? {
 // Releases every block without visiting them, and keeps the region for the next ones.
 pub fn Arena.release_all(edit self) {
   claim @blocks() == [] and @layout() == new_layout(@region_size(), @options())
+  claim @region == old @region
 
   @catalog.clear()
   @cursor = 0
