@@ -29,6 +29,13 @@ pub fn write_to_block(edit arena: Arena, block: Block, bytes: [u8]) {
   arena.bytes(block).copy_from(bytes)
 }
 
+// Even a write through a stale or made-up block can't change where later blocks go.
+pub fn write_to_any_block(edit arena: Arena, block: Block, bytes: [u8]) {
+  claim arena.layout() == (old arena).layout()
+
+  arena.bytes(block).copy_from(bytes)
+}
+
 // The package's one `panic` is out of reach while the headers are intact.
 pub fn list_chunks(arena: Arena) -> List<Size> {
   proved require arena.has_intact_headers()

@@ -56,6 +56,19 @@ test "a block panics once its chunk has been released" {
   })
 }
 
+test "a write through a stale block doesn't change where later blocks go" {
+  var arena = Arena(1024, gaparena.Options { chunk_size: 128 })
+  stale = arena.allocate(200)
+  arena.release_all()
+  for _ in 0..6 { _ = arena.allocate(22) }
+
+  // This covers the first chunk's end, which is now a gap, and the second chunk's header.
+  arena.bytes(stale).fill(0xff)
+  expect arena.allocate(10).offset == 118
+  expect arena.allocate(22).offset == 158
+  expect arena.allocate(200).offset == 264
+}
+
 fn list_chunks_with_header(edit arena: Arena, header: u64) {
   arena.bytes(Block { offset: 0, size: 8 }).store_le64(0, header)
   _ = arena.chunk_sizes()
