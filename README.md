@@ -49,8 +49,11 @@ a plain arena, and 390,784 in this one. To run it: `stet build demo/main.stet -o
 | `report()` | Says where each byte of the region went. Print it, or read its fields. |
 | `gaps()`, `chunk_sizes()` | List the remembered gaps and the chunks. |
 
-Alignment is measured from the start of the region. A block is only an offset and a size, so use it
-only with its own arena, and not after `release_all`. A stale block can reach another's bytes.
+Alignment is measured from the start of the region. If you pass a block's bytes to a library in C or
+Rust, their address in memory may be less aligned than their offset.
+
+A block is only an offset and a size, so use it only with its own arena, and not after
+`release_all`. A stale block can reach another's bytes.
 
 ## Where a block goes
 
@@ -83,8 +86,8 @@ These hold for every region size, every choice of options and every run of calls
 doesn't run out. The claims are in gaparena.stet, in terms that rules.stet and layout.stet define,
 and those about several calls are in proved.stet.
 
-- **Size and alignment.** A block has those that were asked for, and `store` leaves the given bytes
-  in it.
+- **Size and alignment.** A block has the size that was asked for, and its offset is a multiple of
+  the alignment. `store` leaves the given bytes in it.
 - **No overlap.** A block lies inside the region. Each byte of a chunk is in exactly one block,
   header, remembered gap, forgotten gap or free part of the open chunk.
 - **Blocks last.** Until the next release, `bytes` accepts a block, and its bytes aren't changed by
@@ -124,7 +127,9 @@ These mistakes of a caller panic, as tests/mistakes.tests shows:
 
 ## What's only tested
 
-- The default options, and how a refusal and a report are printed.
+- The default options and alignment, and that a header takes 8 bytes.
+- A report's `remembered.total()` and `forgotten.total()`.
+- How a refusal and a report are printed.
 - The demo.
 
 The proved rules are tested too. Random runs are compared with a plain arena (tests/plain.tests),
