@@ -2,7 +2,16 @@
 
 ## Open questions
 - **What is an alignment measured from?** Stet has no addresses, so a block is aligned when its
-  offset from the start of the region is a multiple of its alignment.
+  offset from the start of the region is a multiple of its alignment. But a trusted C or Rust
+  library sees the real address, and one that needs 128 or more often won't get it. Aligning
+  addresses would take foreign code in this package, or a caller that says where the region starts.
+- **Should a stale block be caught?** It isn't, once new chunks cover it. It silently reads and
+  writes newer blocks, or a header, which can make `chunk_sizes` wrong. A count of releases in each
+  `Block` would catch it, but a caller could no longer rebuild a block from a stored offset and
+  size, as the demo does.
+- **Should the last chunk stretch to avoid a refusal?** It doesn't. After one byte, `Arena(8192)`
+  refuses 4,089 more, though 8,183 in a row are untouched. Stretching it would use up to a chunk
+  more of each region, but isn't among the spec's ways to place a block.
 - **What counts as bookkeeping?** The 8-byte header at the start of each chunk. The catalog has a
   fixed size and lives beside the region, so it's no part of the region's sum.
 - **Can the region grow?** No. The spec speaks of one region with a size, so chunks are cut from it
@@ -33,5 +42,7 @@
   untouched bytes in all.
 - A chunk of a block's own ends where the block does, and the last ordinary chunk is cut short at
   the end of the region.
+- With a `chunk_size` under 36, every block that fits no gap gets a chunk of its own, and so costs
+  a header.
 - Untouched space is the rest of the open chunk, and everything after the last chunk.
 - A release starts the report's figures again from zero.
