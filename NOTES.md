@@ -1,19 +1,8 @@
 # Notes
 
 ## Open questions
-- **What is an alignment measured from?** Stet has no addresses, so a block is aligned when its
-  offset from the start of the region is a multiple of its alignment. But a trusted C or Rust
-  library sees the real address, and one that needs 128 or more often won't get it. Aligning
-  addresses would take foreign code in this package, or a caller that says where the region starts.
-- **Should a stale block be caught?** It isn't, once new chunks cover it. It silently reads and
-  writes newer blocks, or a header, which can make `chunk_sizes` wrong. A count of releases in each
-  `Block` would catch it, but a caller could no longer rebuild a block from a stored offset and
-  size, as the demo does.
-- **Should the last chunk stretch to avoid a refusal?** It doesn't. After one byte, `Arena(8192)`
-  refuses 4,089 more, though 8,183 in a row are untouched. Stretching it would use up to a chunk
-  more of each region, but isn't among the spec's ways to place a block.
-- **What counts as bookkeeping?** The 8-byte header at the start of each chunk. The catalog has a
-  fixed size and lives beside the region, so it's no part of the region's sum.
+- **What counts as bookkeeping?** The 8-byte header at the start of each chunk. The catalog and
+  the marks live beside the region, so they're no part of the region's sum.
 - **Can the region grow?** No. The spec speaks of one region with a size, so chunks are cut from it
   until it runs out.
 - **Which gap is the tightest?** The smallest that can hold the block at its alignment. Padding
@@ -29,14 +18,26 @@
 6. I'm only refused if my block fits no remembered gap, the open chunk or a new one, and a refusal
    changes nothing.
 7. Once I release everything, the arena places blocks just as a new one would.
-8. Until then, I can still reach my block, and only my own writes to it change its bytes, so long as
-   nobody writes through a stale or made-up block.
+8. Until then, or until I roll back to a mark that's older than my block, I can still reach it, and
+   only my own writes to it change its bytes, so long as nobody writes through a stale or made-up
+   block.
+9. After I roll back, the arena gives the same blocks, refusals, gaps, chunks and report as if I had
+   asked for nothing since the mark.
+10. A block that I got before the mark survives the rollback with its bytes, and no later block
+    overlaps it.
+11. An ended mark is always refused, and never costs me a block.
+12. A mark from another arena may not be caught, but never leaves this one unsound.
 
 ## Other rules
+- Alignment is measured from the start of the region, and not from an address in memory.
+- A block is a plain offset and size, so a stale one isn't always caught.
+- The last chunk doesn't stretch to avoid a refusal. After one byte, `Arena(8192)` refuses 4,089
+  more, though 8,183 in a row are untouched.
 - Among gaps of one size, the newest is used first, and is the first to be forgotten.
 - A block goes at the first aligned offset of its gap. The bytes before it are remembered first and
   then the bytes after it, and both keep the gap's cause in the report.
-- A forgotten gap never comes back, and neighboring gaps aren't merged.
+- A forgotten gap only comes back by a rollback to a mark that remembered it, and neighboring gaps
+  aren't merged.
 - An empty block is at offset 0, takes no space and is never refused.
 - A block never spans two chunks, so a request can be refused though the report shows enough
   untouched bytes in all.
@@ -46,3 +47,13 @@
   a header.
 - Untouched space is the rest of the open chunk, and everything after the last chunk.
 - A release starts the report's figures again from zero.
+- Taking a mark is never refused, takes no bytes of the region, and changes no report and no block's
+  place. Marks nest to any depth.
+- A rollback releases every block given since its mark, and neither undoes writes nor clears bytes.
+  The mark stays live, and every later one ends.
+- Dropping a mark ends it and every later one, and changes nothing else. A release ends them all.
+- The peak is the highest end of any block given since the last release, rolled back or not. It's no
+  part of the report.
+- Taking, dropping or rolling back to a mark takes no longer for there being more blocks or chunks.
+  Memory beside the region grows with the most marks live at once, and not with the attempts.
+- Requests use no heap, and a program that takes no marks pays no time for them.
