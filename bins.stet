@@ -23,7 +23,7 @@ pub type Bins {
   first_in_bin: [u8; last_bin + 1] = [no_slot; last_bin + 1],
   occupied_bins: u64 = 0,
 
-  // The list that the links stand for, which is what `list` returns.
+  // The list that the links stand for, which is what `append_to` gives.
   pub readonly gaps: ProofOnly<List<Gap>> = proof_only([]),
 
   // The slot of each of those gaps, and then the vacant slots in the order that they're linked.
@@ -198,29 +198,31 @@ pub inline fn Bins.remove_smallest(edit self) -> Gap {
   smallest
 }
 
-pub fn Bins.list(self) -> List<Gap> {
-  claim result == @gaps
+// Adds the gaps, in order, to the end of a list.
+pub fn Bins.append_to(self, edit list: List<Gap>) {
+  claim list == old list + @gaps
 
-  spec count = @gaps.size
-  var gaps = List<Gap>()
-  for bin, first in @first_in_bin {
-    invariant gaps == @gaps[..if bin > last_bin { @gaps.size } else { count_under(@gaps, bin) }]
-
-    proof smaller_gaps_come_first(@gaps, bin)
-    proof smaller_gaps_come_first(@gaps, bin + 1)
-    var slot = first
+  var bins = @occupied_bins
+  while bins != 0 {
+    var slot = @first_in_bin[bins.trailing_zeros()]
     while slot != no_slot {
-      decreases count - gaps.size
-      invariant count_under(@gaps, bin) <= gaps.size <= @gaps.size and gaps == @gaps[..gaps.size]
-      invariant bin == last_bin or gaps.size <= count_under(@gaps, bin + 1)
-      invariant slot == slot_in_bin(@gaps, @order, gaps.size, bin)
-
-      gaps.push(@slots[slot].gap)
+      list.push(@slots[slot].gap)
       slot = @slots[slot].next
     }
-  }
 
-  gaps
+    bins &= bins - 1
+  }
+}
+
+// Replaces the gaps with these, in this order.
+pub fn Bins.refill(edit self, gaps: [Gap]) {
+  proved require gaps.size <= @capacity and is_smallest_first(gaps)
+  claim @gaps == gaps and @capacity == old @capacity
+
+  @reset(@capacity)
+
+  // From the last to the first, each goes ahead of all the others, so none needs a search.
+  for gap in reverse gaps { @insert(gap) }
 }
 
 inline fn bin_for(size: Size) -> Int { min(size, last_bin) }

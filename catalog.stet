@@ -77,7 +77,24 @@ pub inline fn Catalog.fill(edit self, size: Size, alignment: Alignment) -> Size?
 pub fn Catalog.gaps(self) -> List<Gap> {
   claim result == @contents().remembered
 
-  @bins.list()
+  var gaps = List<Gap>()
+  @bins.append_to(edit gaps)
+  gaps
+}
+
+// A catalog as it once was. Its gaps are a range of a list that many of these share, so each takes
+// only the room that its gaps need, and none has an allocation of its own.
+pub type SavedCatalog { pub readonly start: Size, pub readonly end: Size, forgotten: Forgotten }
+
+pub fn Catalog.save(self, edit saved_gaps: List<Gap>) -> SavedCatalog {
+  start = saved_gaps.size
+  @bins.append_to(edit saved_gaps)
+  SavedCatalog { start, end: saved_gaps.size, forgotten: @forgotten }
+}
+
+pub fn Catalog.restore(edit self, saved: SavedCatalog, saved_gaps: [Gap]) {
+  @bins.refill(saved_gaps[saved.start..saved.end])
+  @forgotten = saved.forgotten
 }
 
 pub fn Catalog.remembered_bytes(self, cause: Cause) -> Size {

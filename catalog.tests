@@ -65,3 +65,26 @@ test "a catalog keeps just its capacity of the largest gaps, before and after it
     expect catalog.fill(1, 1) is none
   }
 }
+
+test "a restored catalog has its gaps in their old order, among small sizes and large" {
+  size = each(1, 62, 63, 1 << 40)
+  var catalog = catalog_of(3, [(1 << 50, size), (2 << 50, size + 1), (3 << 50, size)])
+  var saved_gaps = List<Gap>()
+  saved = catalog.save(edit saved_gaps)
+  catalog.clear()
+  catalog.restore(saved, saved_gaps)
+  expect catalog.spans() == [(3 << 50, size), (1 << 50, size), (2 << 50, size + 1)]
+}
+
+test "saved catalogs share a list, and each restores its own gaps and forgotten bytes" {
+  var catalog = catalog_of(1, [(10, 2), (20, 3)]), saved_gaps = List<Gap>()
+  first = catalog.save(edit saved_gaps)
+  catalog.remember(Gap { offset: 30, size: 9, cause: :chunk_end })
+  second = catalog.save(edit saved_gaps)
+
+  catalog.restore(first, saved_gaps)
+  expect catalog.spans() == [(20, 3)] and catalog.forgotten_bytes(:padding) == 2
+  catalog.restore(second, saved_gaps)
+  expect catalog.gaps() == [Gap { offset: 30, size: 9, cause: :chunk_end }]
+  expect catalog.forgotten_bytes(:padding) == 5
+}
