@@ -3,13 +3,13 @@
 
 pub module
 
-part layout, rules
+part layout, marks, rules
 
 must only panic explicitly
 must terminate
 
 import ./alignment as alignments { next_aligned, padding_at }
-import ./catalog { Catalog, max_size }
+import ./catalog { Catalog, SavedCatalog, max_size }
 import ./contents { Contents }
 import ./gap as gaps
 import ./report
@@ -66,6 +66,7 @@ pub type Arena {
   header_bytes: Size = 0,
   chunk_starts: ProofOnly<List<Size>> = proof_only([]),
   given: GivenBlocks = GivenBlocks {},
+  marks: Marks = Marks {},
 }
   claim @cursor <= @limit <= @frontier <= @region.size
   claim @header_bytes == chunk_header_size * @chunk_starts.size and @chunk_start(0) == 0
@@ -85,7 +86,7 @@ pub type Arena {
     @region_size() == (old self).region_size() and @options() == (old self).options()
   }
 
-// The blocks that have been returned since the last release. Only their total size is stored.
+// The blocks that have been returned and not released since. Only their total size is stored.
 type GivenBlocks { total_size: Size = 0, blocks: ProofOnly<List<Block>> = proof_only([]) }
   claim @total_size == @blocks.sum(block => block.size)
 
@@ -232,8 +233,8 @@ pub fn Arena.store(edit self, bytes: [u8], alignment: Alignment = 1) -> Block fa
   block
 }
 
-// Returns a block's bytes, to read or to change in place. The block has to have come from this
-// arena since its last release. Blocks have no headers, so only one beyond the chunks is caught.
+// Returns a block's bytes, to read or to change in place. The block has to be this arena's, and
+// not released or rolled back. Blocks have no headers, so only one beyond the chunks is caught.
 pub fn Arena.bytes(self, block: Block) -> edit [u8] {
   // The second comparison always holds. It spares a caller from proving that the range is valid.
   require block.offset + block.size <= @frontier <= @region.size
@@ -314,7 +315,7 @@ fn Arena.chunk_size_at(self, start: Int) -> Size? {
   if size > chunk_header_size and start <= @frontier - size { size } else { none }
 }
 
-// Releases every block without visiting them, and keeps the region for the next ones.
+// Releases every block without visiting them, ends every mark, and keeps the region for reuse.
 pub fn Arena.release_all(edit self) {
   claim @blocks() == [] and @layout() == new_layout(@region_size(), @options())
   claim @region == old @region
@@ -326,4 +327,5 @@ pub fn Arena.release_all(edit self) {
   @header_bytes = 0
   @chunk_starts = proof_only([])
   @given = GivenBlocks {}
+  @marks.keep_oldest(0)
 }

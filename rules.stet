@@ -8,7 +8,7 @@ pub spec fn Arena.options(self) -> Options {
   Options { chunk_size: @chunk_size, max_gaps: u8(@catalog.contents().capacity) }
 }
 
-// Every block that has been returned since the last release, from the oldest to the newest.
+// Every block that has been returned, and not released or rolled back, from oldest to newest.
 pub spec fn Arena.blocks(self) -> [Block] { @given.blocks }
 
 pub spec fn Arena.remembered_gaps(self) -> [Gap] { @catalog.contents().remembered }

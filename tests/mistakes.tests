@@ -56,6 +56,21 @@ test "a block panics once its chunk has been released" {
   })
 }
 
+test "a block panics once its chunk has been rolled back" {
+  expect not panics((edit arena) => read_attempt(edit arena, is_rolled_back: false))
+  expect panics((edit arena) => read_attempt(edit arena, is_rolled_back: true))
+}
+
+fn read_attempt(edit arena: Arena, is_rolled_back: Bool) {
+  mark = arena.mark()
+  block = arena.allocate(200)
+  if is_rolled_back {
+    arena.roll_back(mark) catch _ { return }
+  }
+
+  _ = arena.bytes(block).size
+}
+
 test "a write through a stale block doesn't change where later blocks go" {
   var arena = Arena(1024, gaparena.Options { chunk_size: 128 })
   stale = arena.allocate(200)

@@ -1,0 +1,83 @@
+// Marks, which let a parser take back a failed attempt.
+
+part of gaparena
+
+// A moment that an arena can be rolled back to. No two marks of one arena have the same serial
+// number, so an ended one can't pass for a newer one at its depth.
+pub type Mark { depth: Size, serial: Int }
+
+// The mark was dropped, or was ended by a release or along with an earlier mark.
+pub data EndedMark {}
+
+EndedMark is Shown {
+  fn text(self) -> Text { "the mark has ended" }
+}
+
+// What a rollback restores. It stays in the arena, so another arena's mark can't bring its own.
+type Snapshot {
+  serial: Int,
+  catalog: SavedCatalog,
+  cursor: Size,
+  limit: Size,
+  frontier: Size,
+  header_bytes: Size,
+  chunk_starts: ProofOnly<List<Size>>,
+  given: GivenBlocks,
+}
+
+// A snapshot for each live mark, from the oldest to the newest.
+type Marks { snapshots: List<Snapshot> = [], saved_gaps: List<Gap> = [], next_serial: Int = 0 }
+
+fn Marks.is_live(self, mark: Mark) -> Bool {
+  mark.depth < @snapshots.size and @snapshots[mark.depth].serial == mark.serial
+}
+
+// Ends all but the oldest few marks. The lists keep their memory for the next ones.
+fn Marks.keep_oldest(edit self, count: Size) {
+  first_ended = @snapshots.get(count) else return
+  @saved_gaps.truncate(first_ended.catalog.start)
+  @snapshots.truncate(count)
+}
+
+// Notes the arena as it is now. The mark is live until it's dropped, an earlier one is dropped or
+// rolled back to, or everything is released.
+pub fn Arena.mark(edit self) -> Mark {
+  mark = Mark { depth: @marks.snapshots.size, serial: @marks.next_serial }
+  @marks.next_serial += 1
+  catalog = @catalog.save(edit @marks.saved_gaps)
+  @marks.snapshots.push(Snapshot {
+    serial: mark.serial,
+    catalog,
+    cursor: @cursor,
+    limit: @limit,
+    frontier: @frontier,
+    header_bytes: @header_bytes,
+    chunk_starts: @chunk_starts,
+    given: @given,
+  })
+
+  mark
+}
+
+// Releases every block given since the mark, and ends every later mark. This one stays live. It
+// neither undoes writes nor clears bytes.
+pub fn Arena.roll_back(edit self, mark: Mark) fails EndedMark {
+  if not @marks.is_live(mark) { fail EndedMark {} }
+
+  @marks.keep_oldest(mark.depth + 1)
+  snapshot = @marks.snapshots[mark.depth]
+  @catalog.restore(snapshot.catalog, @marks.saved_gaps)
+  @cursor = snapshot.cursor
+  @limit = snapshot.limit
+  @frontier = snapshot.frontier
+  @header_bytes = snapshot.header_bytes
+  @chunk_starts = snapshot.chunk_starts
+  @given = snapshot.given
+}
+
+// Ends the mark and every later one. The blocks stay.
+pub fn Arena.drop_mark(edit self, mark: Mark) fails EndedMark {
+  if not @marks.is_live(mark) { fail EndedMark {} }
+
+  @marks.keep_oldest(mark.depth)
+}

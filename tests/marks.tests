@@ -1,0 +1,147 @@
+// Takes marks, rolls back to them and drops them, as a parser would.
+
+import gaparena { Arena, Block, EndedMark, Gap, GapBytes, Options, Report }
+
+// The report of an arena with at most one chunk, and no waste but remembered padding.
+fn report_of(requested: Int, untouched: Int, padding: Size = 0, region_size: Int = 8192) -> Report {
+  Report {
+    region_size,
+    requested,
+    remembered: GapBytes { padding, chunk_ends: 0 },
+    forgotten: GapBytes { padding: 0, chunk_ends: 0 },
+    bookkeeping: if requested == 0 { 0 } else { 8 },
+    untouched,
+  }
+}
+
+fn expect_ended(edit arena: Arena, mark: gaparena.Mark) {
+  expect arena.roll_back(mark) fails EndedMark {}
+  expect arena.drop_mark(mark) fails EndedMark {}
+}
+
+test "a rollback empties an older gap again, and keeps a write to an older block" {
+  var arena = Arena(8192)
+  first = arena.store("let")
+  expect first.offset == 8 and arena.allocate(16, 16).offset == 16
+  mark = arena.mark()
+  expect arena.store("if").offset == 11
+  expect arena.allocate(40, 8).offset == 32
+  arena.bytes(first).copy_from("var")
+
+  arena.roll_back(mark)
+  expect arena.gaps() == [Gap { offset: 11, size: 5, cause: :padding }]
+  expect arena.report() == report_of(19, untouched: 8160, padding: 5)
+  expect arena.bytes(first) == "var"
+  expect arena.store("else").offset == 11
+}
+
+test "forgotten gaps come back in their order" {
+  var arena = Arena(8192, Options { max_gaps: 2 })
+  expect arena.allocate(5).offset == 8
+  expect arena.allocate(13, 16).offset == 16
+  expect arena.allocate(16, 16).offset == 32
+  expect arena.gaps().map(gap => (gap.offset, gap.size)) == [(29, 3), (13, 3)]
+  mark = arena.mark()
+  expect arena.allocate(8, 64).offset == 64
+  expect arena.allocate(64, 128).offset == 128
+  expect arena.report().forgotten.padding == 6
+
+  arena.roll_back(mark)
+  expect arena.report() == report_of(34, untouched: 8144, padding: 6)
+  expect arena.allocate(3).offset == 29
+  expect arena.allocate(3).offset == 13
+}
+
+test "a rollback reopens an abandoned chunk, and makes room for what was refused" {
+  var arena = Arena(256, Options { chunk_size: 64 })
+  expect arena.allocate(8).offset == 8
+  expect arena.allocate(42).offset == 16
+  mark = arena.mark()
+  for (size, offset) in [(8, 72), (100, 136), (6, 58)] {
+    expect arena.allocate(size).offset == offset
+  }
+
+  expect arena.allocate(150) fails gaparena.OutOfSpace { .. }
+  expect arena.chunk_sizes() == [64, 64, 108]
+
+  arena.roll_back(mark)
+  expect arena.chunk_sizes() == [64] and arena.gaps().is_empty()
+  expect arena.report() == report_of(50, untouched: 198, region_size: 256)
+  expect arena.allocate(150).offset == 72
+  expect arena.allocate(6).offset == 58
+  expect arena.chunk_sizes() == [64, 158]
+}
+
+test "dropping a mark ends the later ones, and leaves the blocks to an earlier one" {
+  var arena = Arena(8192)
+  a = arena.mark()
+  expect arena.allocate(10).offset == 8
+  b = arena.mark()
+  expect arena.allocate(10).offset == 18
+  c = arena.mark()
+  expect arena.allocate(10).offset == 28
+
+  arena.drop_mark(b)
+  expect_ended(edit arena, b)
+  expect_ended(edit arena, c)
+  expect arena.report().requested == 30
+  expect arena.allocate(10).offset == 38
+  for _ in 0..2 {
+    arena.roll_back(a)
+    expect arena.chunk_sizes().is_empty() and arena.report() == report_of(0, untouched: 8192)
+    expect arena.allocate(1).offset == 8
+  }
+}
+
+test "an ended mark is refused, even after a newer one is taken at its depth" {
+  var arena = Arena(8192)
+  a = arena.mark()
+  b = arena.mark()
+  arena.roll_back(a)
+  c = arena.mark()
+  kept = arena.store("keep")
+  expect_ended(edit arena, b)
+  expect kept.offset == 8 and arena.bytes(kept) == "keep"
+  expect arena.report() == report_of(4, untouched: 8180)
+
+  arena.release_all()
+  d = arena.mark()
+  expect_ended(edit arena, a)
+  expect_ended(edit arena, c)
+  arena.roll_back(d)
+}
+
+test "a rollback doesn't clear the bytes that it releases" {
+  var arena = Arena(8192)
+  mark = arena.mark()
+  _ = arena.store("guess")
+  arena.roll_back(mark)
+  block = arena.allocate(5)
+  expect arena.bytes(block) == "guess"
+}
+
+test "an arena with no room at all still takes marks" {
+  var arena = Arena(0, Options { max_gaps: 0 })
+  mark = arena.mark()
+  arena.roll_back(mark)
+  arena.drop_mark(mark)
+  expect arena.report() == report_of(0, untouched: 0, region_size: 0)
+}
+
+test "another arena's mark is refused, or stands for one of this arena's own" {
+  var other = Arena(1 << 20), arena = Arena(64)
+  _ = other.allocate(5000, 64)
+  foreign = other.mark()
+  deeper = other.mark()
+  expect_ended(edit arena, foreign)
+
+  kept = arena.store("keep")
+  _ = arena.mark()
+  _ = arena.store("lose")
+  expect_ended(edit arena, deeper)
+  arena.roll_back(foreign)
+  expect arena.report() == report_of(4, untouched: 52, region_size: 64)
+  expect arena.bytes(kept) == "keep" and arena.store("next") == Block { offset: 12, size: 4 }
+}
+
+expect "{EndedMark {}}" == "the mark has ended"
