@@ -67,6 +67,9 @@ pub type Arena {
   chunk_starts: ProofOnly<List<Size>> = proof_only([]),
   given: GivenBlocks = GivenBlocks {},
   marks: Marks = Marks {},
+
+  // Only a rollback lowers the blocks' highest end, so requests needn't keep track of the peak.
+  peak_at_last_rollback: Size = 0,
 }
   claim @cursor <= @limit <= @frontier <= @region.size
   claim @header_bytes == chunk_header_size * @chunk_starts.size and @chunk_start(0) == 0
@@ -275,6 +278,14 @@ pub fn Arena.report(self) -> Report {
   }
 }
 
+// The highest end of any block given since the last release, rolled back or not. That's the
+// smallest region that would have given the same blocks.
+pub fn Arena.peak(self) -> Size {
+  // The last chunk is either the open one, or a block's own, which ends where that block does.
+  highest_end = if @limit == @frontier { @cursor } else { @frontier }
+  max(@peak_at_last_rollback, highest_end)
+}
+
 // Lists the remembered gaps in the order that they're tried, which is smallest first.
 pub fn Arena.gaps(self) -> List<Gap> {
   claim result == @remembered_gaps() and result.size <= @options().max_gaps
@@ -328,4 +339,5 @@ pub fn Arena.release_all(edit self) {
   @chunk_starts = proof_only([])
   @given = GivenBlocks {}
   @marks.keep_oldest(0)
+  @peak_at_last_rollback = 0
 }

@@ -119,6 +119,21 @@ test "releasing makes the whole region available again" {
   expect arena.allocate(1) fails OutOfSpace { .. }
 }
 
+test "the peak is the highest end of a block, wherever the newest one went" {
+  var arena = small_arena()
+  expect arena.peak() == 0
+
+  // These go nowhere, to a new chunk, its padding, a chunk of its own and then the open chunk.
+  steps = [(0, 64, 0), (4, 16, 20), (8, 1, 20), (200, 1, 336), (9, 1, 336)]
+  for (size, alignment, peak) in steps {
+    _ = arena.allocate(size, alignment)
+    expect arena.peak() == peak
+  }
+
+  expect arena.allocate(1000) fails OutOfSpace { .. }
+  expect arena.peak() == 336
+}
+
 test "the report tells each kind of waste apart" {
   var arena = Arena(1024, Options { chunk_size: 128, max_gaps: 2 })
 

@@ -31,7 +31,7 @@ test "a rollback empties an older gap again, and keeps a write to an older block
   arena.roll_back(mark)
   expect arena.gaps() == [Gap { offset: 11, size: 5, cause: :padding }]
   expect arena.report() == report_of(19, untouched: 8160, padding: 5)
-  expect arena.bytes(first) == "var"
+  expect arena.bytes(first) == "var" and arena.peak() == 72
   expect arena.store("else").offset == 11
 }
 
@@ -69,7 +69,7 @@ test "a rollback reopens an abandoned chunk, and makes room for what was refused
   expect arena.report() == report_of(50, untouched: 198, region_size: 256)
   expect arena.allocate(150).offset == 72
   expect arena.allocate(6).offset == 58
-  expect arena.chunk_sizes() == [64, 158]
+  expect arena.chunk_sizes() == [64, 158] and arena.peak() == 236
 }
 
 test "dropping a mark ends the later ones, and leaves the blocks to an earlier one" {
@@ -89,6 +89,7 @@ test "dropping a mark ends the later ones, and leaves the blocks to an earlier o
   for _ in 0..2 {
     arena.roll_back(a)
     expect arena.chunk_sizes().is_empty() and arena.report() == report_of(0, untouched: 8192)
+    expect arena.peak() == 48
     expect arena.allocate(1).offset == 8
   }
 }
@@ -105,10 +106,27 @@ test "an ended mark is refused, even after a newer one is taken at its depth" {
   expect arena.report() == report_of(4, untouched: 8180)
 
   arena.release_all()
+  expect arena.peak() == 0
   d = arena.mark()
   expect_ended(edit arena, a)
   expect_ended(edit arena, c)
   arena.roll_back(d)
+}
+
+test "the peak is the smallest region that gives the same blocks" {
+  region_size = each(1_048_576, 9104, 9103)
+  var arena = Arena(region_size)
+  expect arena.allocate(1).offset == 8
+  mark = arena.mark()
+  if region_size >= 9104 {
+    expect arena.allocate(5000).offset == 4104
+  } else {
+    expect arena.allocate(5000) fails gaparena.OutOfSpace { .. }
+  }
+
+  arena.roll_back(mark)
+  expect arena.allocate(100).offset == 9
+  expect arena.peak() == if region_size >= 9104 { 9104 } else { 109 }
 }
 
 test "a rollback doesn't clear the bytes that it releases" {
