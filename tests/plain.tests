@@ -1,7 +1,7 @@
 // Compares the arena with a slow and plain one, which calls none of its code.
 
-import gaparena { Arena, Cause, Gap, GapBytes, Options, Report }
-import ./workloads { Step, Workload, long_workload, random_workload }
+import gaparena { Arena, Cause, EndedMark, Gap, GapBytes, Mark, Options, Report }
+import ./workloads { Step, Workload, long_workload, random_workload, with_marks }
 
 type PlainArena {
   region_size: Int,
@@ -89,22 +89,47 @@ fn bytes_in(gaps: [Gap]) -> GapBytes {
 fn expect_agreement(workload: Workload) {
   new_plain = PlainArena { region_size: workload.region_size, options: workload.options }
   var arena = Arena(workload.region_size, workload.options), plain = copy new_plain
+  var marks = List<Mark>(), peak = 0
+
+  // A whole copy of the plain arena for each live mark, by the mark's number.
+  var copies = Map<Int, PlainArena>()
   for step in workload.steps {
     match step {
       :allocate(size, alignment) => if plain.allocate(size, alignment) is some(offset) {
         expect arena.allocate(size, alignment).offset == offset
+        peak = max(peak, offset + size)
       } else {
         expect arena.allocate(size, alignment) fails gaparena.OutOfSpace { .. }
       }
       :release_all => {
         arena.release_all()
         plain = copy new_plain
+        copies.clear()
+        peak = 0
+      }
+      :mark => {
+        copies[marks.size] = plain
+        marks.push(arena.mark())
+      }
+      :roll_back(number) => if copies.has(number) {
+        arena.roll_back(marks[number])
+        plain = copies[number]
+        copies.retain((other, _) => other <= number)
+      } else {
+        expect arena.roll_back(marks[number]) fails EndedMark {}
+      }
+      :drop_mark(number) => if copies.has(number) {
+        arena.drop_mark(marks[number])
+        copies.retain((other, _) => other < number)
+      } else {
+        expect arena.drop_mark(marks[number]) fails EndedMark {}
       }
     }
 
     expect arena.gaps() == plain.gaps()
     expect arena.chunk_sizes() == plain.chunks
     expect arena.report() == plain.report()
+    expect arena.peak() == peak
   }
 }
 
@@ -114,6 +139,14 @@ test "the arena agrees with the plain one after every step" (seed: u64) {
 
 test "they agree on long runs with the default options" (seed: u64) {
   expect_agreement(long_workload(seed))
+}
+
+test "they agree when marks are taken, rolled back to and dropped" (seed: u64) {
+  expect_agreement(with_marks(random_workload(seed), seed))
+}
+
+test "they agree on long runs with marks" (seed: u64) {
+  expect_agreement(with_marks(long_workload(seed), seed))
 }
 
 test "they agree on tiny regions and chunks" {

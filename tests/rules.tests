@@ -1,7 +1,7 @@
 // Looks for harm to a caller, without knowing where the arena means to put a block.
 
-import gaparena { Arena, Block, chunk_header_size }
-import ./workloads { random_workload }
+import gaparena { Arena, Block, Mark, chunk_header_size }
+import ./workloads { Step, Workload, random_workload, with_marks }
 
 // Says whether the blocks, the remembered gaps and the headers are apart and inside the region.
 fn nothing_overlaps(arena: Arena, blocks: [Block], region_size: Int) -> Bool {
@@ -21,13 +21,44 @@ fn nothing_overlaps(arena: Arena, blocks: [Block], region_size: Int) -> Bool {
   end <= region_size
 }
 
+// A mark, and how many blocks its taker had then.
+data Taken { mark: Mark, block_count: Size }
+
+// Takes any step but a request, and returns how many of the caller's blocks are left.
+fn manage(edit arena: Arena, edit marks: List<Taken>, step: Step, block_count: Size) -> Size {
+  match step {
+    :allocate(_, _) => panic("a request is left to the test")
+    :release_all => {
+      arena.release_all()
+      return 0
+    }
+    :mark => marks.push(Taken { mark: arena.mark(), block_count })
+    :roll_back(number) => {
+      arena.roll_back(marks[number].mark) catch _ { return block_count }
+      return marks[number].block_count
+    }
+    :drop_mark(number) => arena.drop_mark(marks[number].mark) catch _ {}
+  }
+
+  block_count
+}
+
+fn with_and_without_marks(seed: u64) -> List<Workload> {
+  [random_workload(seed), with_marks(random_workload(seed), seed)]
+}
+
 test "blocks are aligned and apart, and keep their bytes" (seed: u64) {
-  workload = random_workload(seed)
-  var arena = Arena(workload.region_size, workload.options), blocks = List<Block>()
+  for workload in with_and_without_marks(seed) { expect_blocks_unharmed(workload) }
+}
+
+fn expect_blocks_unharmed(workload: Workload) {
+  var arena = Arena(workload.region_size, workload.options)
+  var blocks = List<Block>(), marks = List<Taken>()
   for step in workload.steps {
     :allocate(size, alignment) = step else {
-      arena.release_all()
-      blocks.clear()
+      blocks.truncate(manage(edit arena, edit marks, step, blocks.size))
+      expect nothing_overlaps(arena, blocks, workload.region_size)
+      for index, block in blocks { expect arena.bytes(block).all(byte => byte == index + 1) }
       continue
     }
 
@@ -41,15 +72,18 @@ test "blocks are aligned and apart, and keep their bytes" (seed: u64) {
 }
 
 test "the report adds up, the catalog stays bounded and a refusal changes nothing" (seed: u64) {
-  workload = random_workload(seed)
-  var arena = Arena(workload.region_size, workload.options)
+  for workload in with_and_without_marks(seed) { expect_sound_reports(workload) }
+}
+
+fn expect_sound_reports(workload: Workload) {
+  var arena = Arena(workload.region_size, workload.options), marks = List<Taken>()
   for step in workload.steps {
     before = (arena.report(), arena.gaps())
     match step {
       :allocate(size, alignment) => _ = arena.allocate(size, alignment) catch _ {
         expect (arena.report(), arena.gaps()) == before
       }
-      :release_all => arena.release_all()
+      else => _ = manage(edit arena, edit marks, step, block_count: 0)
     }
 
     report = arena.report()
@@ -64,4 +98,26 @@ test "the report adds up, the catalog stays bounded and a refusal changes nothin
     expect parts.sum() == workload.region_size and parts.all(bytes => bytes >= 0)
     expect arena.gaps().size <= workload.options.max_gaps
   }
+}
+
+// Returns the answer to each request, and the peak.
+fn answers_in(region_size: Size, workload: Workload) -> (List<Block?>, Size) {
+  var arena = Arena(region_size, workload.options), marks = List<Taken>(), answers = List<Block?>()
+  for step in workload.steps {
+    match step {
+      :allocate(size, alignment) =>
+        answers.push(some(arena.allocate(size, alignment)) catch _ { none })
+      else => _ = manage(edit arena, edit marks, step, block_count: 0)
+    }
+  }
+
+  (answers, arena.peak())
+}
+
+test "a region as large as the peak gives the same blocks, and a smaller one doesn't" (seed: u64) {
+  whole = with_marks(random_workload(seed), seed)
+  workload = Workload { ..whole, steps: whole.steps.filter(step => step is not :release_all) }
+  (answers, peak) = answers_in(workload.region_size, workload)
+  expect answers_in(peak, workload) == (answers, peak)
+  if peak > 0 { expect answers_in(peak - 1, workload).0 != answers }
 }

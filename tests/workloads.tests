@@ -3,7 +3,8 @@
 import gaparena { Options }
 import random
 
-pub type Step = allocate(Int, Int) | release_all
+// Marks are numbered from 0, in the order that they're taken.
+pub type Step = allocate(Int, Int) | release_all | mark | roll_back(Int) | drop_mark(Int)
 pub data Workload { region_size: Int, options: Options, steps: List<Step> }
 
 // Sizes and alignments come at several scales, so that runs fill the catalog, mix small gaps with
@@ -38,4 +39,34 @@ pub fn long_workload(seed: u64) -> Workload {
   }
 
   Workload { region_size: rng.between(200_000, 300_000), options: Options {}, steps }
+}
+
+// Mixes marks into a run. Most rollbacks and drops are of a live mark, and the rest are of any.
+pub fn with_marks(workload: Workload, seed: u64) -> Workload {
+  var rng = random.new(~seed), steps = List<Step>(), live = List<Int>(), taken = 0
+  rate = 1.0 / F64(rng.between(2, 20))
+  for step in workload.steps {
+    while rng.chance(rate) {
+      if live.is_empty() or rng.chance(0.4) {
+        steps.push(:mark)
+        live.push(taken)
+        taken += 1
+        continue
+      }
+
+      chosen = if rng.chance(0.3) { rng.below(taken) } else { pick_recent(live, edit rng) }
+      is_rollback = rng.chance(0.7)
+      steps.push(if is_rollback { :roll_back(chosen) } else { :drop_mark(chosen) })
+      if live.find(chosen) is some(at) { live.truncate(at + Int(is_rollback)) }
+    }
+
+    steps.push(step)
+    if step is :release_all { live.clear() }
+  }
+
+  Workload { ..workload, steps }
+}
+
+fn pick_recent(marks: [Int], edit rng: random.Rng) -> Int {
+  marks[max(rng.below(marks.size), rng.below(marks.size))]
 }
