@@ -59,8 +59,19 @@ fn fill_huge_gaps() {
   check(arena.gaps().last() == rest, "the rest of that gap is remembered")
 }
 
+fn roll_back_huge_gaps() {
+  var arena = skip_8_gib(2)
+  before = (arena.report(), arena.gaps())
+  mark = arena.mark()
+  _ = arena.allocate(5 * gib)
+  arena.roll_back(mark)
+  check((arena.report(), arena.gaps()) == before, "a rollback brings huge gaps back")
+  check(arena.peak() == 8 * gib + 1, "the peak can be past 4 GiB")
+}
+
 fn main() {
   place_blocks_past_4_gib()
   forget_huge_gaps()
   fill_huge_gaps()
+  roll_back_huge_gaps()
 }

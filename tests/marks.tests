@@ -1,6 +1,7 @@
 // Takes marks, rolls back to them and drops them, as a parser would.
 
 import gaparena { Arena, Block, EndedMark, Gap, GapBytes, Options, Report }
+import sim
 
 // The report of an arena with at most one chunk, and no waste but remembered padding.
 fn report_of(requested: Int, untouched: Int, padding: Size = 0, region_size: Int = 8192) -> Report {
@@ -160,6 +161,39 @@ test "another arena's mark is refused, or stands for one of this arena's own" {
   arena.roll_back(foreign)
   expect arena.report() == report_of(4, untouched: 52, region_size: 64)
   expect arena.bytes(kept) == "keep" and arena.store("next") == Block { offset: 12, size: 4 }
+}
+
+type Ending = dropped | rolled_past | released
+
+// Takes three nested marks, each with gaps to save, and ends them.
+fn attempt(edit arena: Arena, outer: gaparena.Mark, ending: Ending) {
+  _ = arena.allocate(1, 16)
+  first = arena.mark()
+  for _ in 0..2 {
+    _ = arena.allocate(1, 16)
+    _ = arena.mark()
+  }
+
+  match ending {
+    :dropped => {
+      arena.roll_back(first)
+      arena.drop_mark(first)
+    }
+    :rolled_past => arena.roll_back(outer)
+    :released => arena.release_all()
+  }
+}
+
+test "more attempts take no more memory, however their marks end" {
+  ending = each(Ending.all)
+  var arena = Arena(1 << 20, Options { max_gaps: 2 })
+  outer = arena.mark()
+  for _ in 0..2 { attempt(edit arena, outer, ending) }
+  allocated = sim.bytes_allocated(() => {
+    for _ in 0..1000 { attempt(edit arena, outer, ending) }
+  })
+
+  expect allocated == 0
 }
 
 expect "{EndedMark {}}" == "the mark has ended"
