@@ -144,10 +144,7 @@ pub inline fn Bins.remove_tightest(edit self, size: Size, alignment: Alignment) 
 
   var bins = @occupied_bins & (u64.max_value() <<% bin_for(size))
 
-  prove every i in 0..@gaps.size { has_bit(@occupied_bins, bin_of(@gaps[i].size)) } by {
-    smaller_gaps_come_first(@gaps, bin_of(@gaps[i].size))
-  }
-
+  proof bins_of_gaps_are_occupied(self)
   while bins != 0 {
     invariant every i in 0..@gaps.size {
       if @gaps[i].can_hold(size, alignment) { has_bit(bins, bin_of(@gaps[i].size)) }
@@ -202,12 +199,27 @@ pub inline fn Bins.remove_smallest(edit self) -> Gap {
 pub fn Bins.append_to(self, edit list: List<Gap>) {
   claim list == old list + @gaps
 
+  proof bins_of_gaps_are_occupied(self)
   var bins = @occupied_bins
+  spec var at = 0
   while bins != 0 {
-    var slot = @first_in_bin[bins.trailing_zeros()]
+    invariant 0 <= at <= @gaps.size and list == old list + @gaps[..at]
+    invariant every i in 0..at { bin_of(@gaps[i].size) < bins.trailing_zeros() }
+    invariant every i in at..@gaps.size { has_bit(bins, bin_of(@gaps[i].size)) }
+
+    bin = bins.trailing_zeros()
+    var slot = @first_in_bin[bin]
+    proof smaller_gaps_come_first(@gaps, bin)
+    prove at == count_under(@gaps, bin)
     while slot != no_slot {
+      decreases @gaps.size - at
+      invariant count_under(@gaps, bin) <= at <= @gaps.size and list == old list + @gaps[..at]
+      invariant every i in 0..at { bin_of(@gaps[i].size) <= bin }
+      invariant slot == slot_in_bin(@gaps, @order, at, bin)
+
       list.push(@slots[slot].gap)
       slot = @slots[slot].next
+      spec at += 1
     }
 
     bins &= bins - 1
@@ -222,7 +234,12 @@ pub fn Bins.refill(edit self, gaps: [Gap]) {
   @reset(@capacity)
 
   // From the last to the first, each goes ahead of all the others, so none needs a search.
-  for gap in reverse gaps { @insert(gap) }
+  for at, gap in reverse gaps {
+    invariant @gaps == gaps[at..] and @capacity == old @capacity
+
+    proof smaller_gaps_come_first(@gaps, gap.size)
+    @insert(gap)
+  }
 }
 
 inline fn bin_for(size: Size) -> Int { min(size, last_bin) }
@@ -246,6 +263,12 @@ inline fn Bins.unlink(edit self, bin: Int, previous: u8, slot: u8, at: ProofOnly
   @first_vacant = slot
   @order = proof_only(@order[..at] + @order[at + 1..@gaps.size] + [slot] + @order[@gaps.size..])
   @gaps = proof_only(@gaps.without(at))
+}
+
+proof fn bins_of_gaps_are_occupied(bins: Bins) {
+  claim every i in 0..bins.gaps.size { has_bit(bins.occupied_bins, bin_of(bins.gaps[i].size)) } by {
+    smaller_gaps_come_first(bins.gaps, bin_of(bins.gaps[i].size))
+  }
 }
 
 proof fn lowest_bin_has_first_gap(bins: Bins) {

@@ -84,15 +84,39 @@ pub fn Catalog.gaps(self) -> List<Gap> {
 
 // A catalog as it once was. Its gaps are a range of a list that many of these share, so each takes
 // only the room that its gaps need, and none has an allocation of its own.
-pub type SavedCatalog { pub readonly start: Size, pub readonly end: Size, forgotten: Forgotten }
+pub type SavedCatalog {
+  pub readonly start: Size,
+  pub readonly end: Size,
+  forgotten: Forgotten,
+  pub readonly contents: ProofOnly<Contents>,
+}
+  claim @start <= @end and @contents.is_valid() and @contents.forgotten == @forgotten.gaps
+  claim @contents.bytes() <= max_size
+  claim every gap in @contents.remembered { gap.size > 0 and gap.offset + gap.size <= max_size }
+
+pub spec fn SavedCatalog.is_in(self, saved_gaps: [Gap]) -> Bool {
+  @end <= saved_gaps.size and saved_gaps[@start..@end] == @contents.remembered
+}
 
 pub fn Catalog.save(self, edit saved_gaps: List<Gap>) -> SavedCatalog {
+  claim result.contents == @contents() and result.is_in(saved_gaps)
+  claim result.start == (old saved_gaps).size and result.end == saved_gaps.size
+  claim saved_gaps == old saved_gaps + @contents().remembered
+
   start = saved_gaps.size
   @bins.append_to(edit saved_gaps)
-  SavedCatalog { start, end: saved_gaps.size, forgotten: @forgotten }
+  SavedCatalog {
+    start,
+    end: saved_gaps.size,
+    forgotten: @forgotten,
+    contents: proof_only(@contents()),
+  }
 }
 
 pub fn Catalog.restore(edit self, saved: SavedCatalog, saved_gaps: [Gap]) {
+  proved require saved.is_in(saved_gaps) and saved.contents.capacity == @contents().capacity
+  claim @contents() == saved.contents
+
   @bins.refill(saved_gaps[saved.start..saved.end])
   @forgotten = saved.forgotten
 }

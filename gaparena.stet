@@ -72,21 +72,19 @@ pub type Arena {
   peak_at_last_rollback: Size = 0,
 }
   claim @cursor <= @limit <= @frontier <= @region.size
-  claim @header_bytes == chunk_header_size * @chunk_starts.size and @chunk_start(0) == 0
-  claim every i, start in @chunk_starts {
-    start + chunk_header_size < @chunk_start(i + 1) <= @frontier
-  }
-
-  // Each byte of the chunks has exactly one use, and no other byte has any.
-  claim every byte: Int { @count_uses(byte) == Int(0 <= byte < @frontier) }
-  claim every block in @given.blocks { block.offset + block.size <= @frontier }
-  claim @frontier
-    == @given.total_size + @catalog.contents().bytes() + @header_bytes + (@limit - @cursor)
+  claim @header_bytes == chunk_header_size * @chunk_starts.size
+  claim @layout().is_sound()
+  claim if @marks.snapshots.last() is some(newest) { @layout().grew_from(newest.layout) }
   claim every method except [bytes] {
     if (old self).has_intact_headers() { @has_intact_headers() }
   }
   claim every method except [bytes] {
     @region_size() == (old self).region_size() and @options() == (old self).options()
+  }
+  claim every method except [bytes] {
+    every mark: Mark {
+      if (old self).has_ended(mark) { @has_ended(mark) }
+    }
   }
 
 // The blocks that have been returned and not released since. Only their total size is stored.
@@ -104,7 +102,8 @@ inline fn GivenBlocks.add(edit self, offset: Size, size: Size) -> Block {
 pub fn Arena.new(region_size: Size, options: Options = Options {}) -> Arena {
   claim result.region_size() == region_size and result.options() == options
   claim result.layout() == new_layout(region_size, options)
-  claim result.blocks() == [] and result.has_intact_headers()
+  claim result.blocks() == [] and result.has_intact_headers() and result.peak() == 0
+  claim every mark: Mark { not result.is_live(mark) }
 
   Arena {
     region: List.filled(region_size, u8(0)),
@@ -128,6 +127,11 @@ pub fn Arena.allocate(edit self, size: RequestSize, alignment: Alignment = 1) ->
   claim @blocks() == (old self).blocks() + if succeeds { [result] } else { [] }
   claim if succeeds { @is_apart(result, (old self).blocks()) }
   claim every kept in (old self).blocks() { @bytes(kept) == (old self).bytes(kept) }
+  claim if succeeds {
+    @peak() == max((old self).peak(), result.offset + result.size)
+  }
+
+  claim identical(@marks, old @marks)
   claim never allocates
   claim never panics
 
@@ -153,7 +157,7 @@ inline fn Arena.place_in_gap(edit self, size: Size, alignment: Alignment) -> Blo
     identical(self, old self)
   }
 
-  proof gaps_lie_in_chunks(self)
+  proof gaps_lie_below_highest_end(self)
   offset = try @catalog.fill(size, alignment)
   @given.add(offset, size)
 }
@@ -207,7 +211,20 @@ fn Arena.place_in_new_chunk(edit self, size: Size, alignment: Alignment) -> Bloc
   @region.store_le64(start, u64(@frontier - start))
   @header_bytes += chunk_header_size
   @chunk_starts = proof_only(@chunk_starts + [start])
-  @given.add(offset, size)
+  block = @given.add(offset, size)
+
+  // One at a time, these are much quicker to prove.
+  prove every byte: Int {
+    @layout().count_uses(byte)
+      == (old self).layout().count_uses(byte) + Int(start <= byte < @frontier)
+  }
+
+  prove (old self).layout().placing_in_new_chunk(size, alignment) == @layout() by {
+    unfold (old self).layout().placing_in_new_chunk(size, alignment)
+  }
+
+  prove @layout().grew_from((old self).layout())
+  block
 }
 
 // Abandoning the open chunk for a large block could waste most of it.
@@ -228,6 +245,11 @@ pub fn Arena.store(edit self, bytes: [u8], alignment: Alignment = 1) -> Block fa
   claim @blocks() == (old self).blocks() + if succeeds { [result] } else { [] }
   claim if succeeds { @is_apart(result, (old self).blocks()) }
   claim every kept in (old self).blocks() { @bytes(kept) == (old self).bytes(kept) }
+  claim if succeeds {
+    @peak() == max((old self).peak(), result.offset + result.size)
+  }
+
+  claim identical(@marks, old @marks)
   claim never allocates
   claim never panics
 
@@ -329,7 +351,10 @@ fn Arena.chunk_size_at(self, start: Int) -> Size? {
 // Releases every block without visiting them, ends every mark, and keeps the region for reuse.
 pub fn Arena.release_all(edit self) {
   claim @blocks() == [] and @layout() == new_layout(@region_size(), @options())
-  claim @region == old @region
+  claim @region == old @region and @peak() == 0
+  claim every mark: Mark {
+    not @is_live(mark) and @has_taken(mark) == (old self).has_taken(mark)
+  }
 
   @catalog.clear()
   @cursor = 0

@@ -21,12 +21,28 @@ type Snapshot {
   limit: Size,
   frontier: Size,
   header_bytes: Size,
-  chunk_starts: ProofOnly<List<Size>>,
   given: GivenBlocks,
+  layout: ProofOnly<Layout>,
 }
+  claim @cursor == @layout.cursor and @limit == @layout.limit and @frontier == @layout.frontier
+  claim @catalog.contents == @layout.contents and @given.blocks == @layout.blocks
+  claim @header_bytes == chunk_header_size * @layout.chunk_starts.size
+  claim @layout.is_sound()
 
 // A snapshot for each live mark, from the oldest to the newest.
 type Marks { snapshots: List<Snapshot> = [], saved_gaps: List<Gap> = [], next_serial: Int = 0 }
+  claim every snapshot in @snapshots {
+    snapshot.serial < @next_serial and snapshot.catalog.is_in(@saved_gaps)
+  }
+  claim every j, later in @snapshots {
+    every i in 0..j { later.follows(@snapshots[i]) }
+  }
+
+spec fn Snapshot.follows(self, earlier: Snapshot) -> Bool {
+  earlier.serial < @serial
+    and earlier.catalog.end <= @catalog.start
+    and @layout.grew_from(earlier.layout)
+}
 
 fn Marks.is_live(self, mark: Mark) -> Bool {
   mark.depth < @snapshots.size and @snapshots[mark.depth].serial == mark.serial
@@ -34,6 +50,8 @@ fn Marks.is_live(self, mark: Mark) -> Bool {
 
 // Ends all but the oldest few marks. The lists keep their memory for the next ones.
 fn Marks.keep_oldest(edit self, count: Size) {
+  claim @snapshots == (old @snapshots).first_items(count) and @next_serial == old @next_serial
+
   first_ended = @snapshots.get(count) else return
   @saved_gaps.truncate(first_ended.catalog.start)
   @snapshots.truncate(count)
@@ -42,6 +60,16 @@ fn Marks.keep_oldest(edit self, count: Size) {
 // Notes the arena as it is now. The mark is live until it's dropped, an earlier one is dropped or
 // rolled back to, or everything is released.
 pub fn Arena.mark(edit self) -> Mark {
+  claim @layout_at(result) == @layout() and @has_taken(result) and not (old self).has_taken(result)
+  claim identical(self, Arena { ..old self, marks: @marks })
+  claim every other: Mark {
+    other == result or @layout_at(other) == (old self).layout_at(other)
+  }
+
+  claim every other: Mark {
+    if (old self).has_taken(other) { result.is_later_than(other) }
+  }
+
   mark = Mark { depth: @marks.snapshots.size, serial: @marks.next_serial }
   @marks.next_serial += 1
   catalog = @catalog.save(edit @marks.saved_gaps)
@@ -52,8 +80,8 @@ pub fn Arena.mark(edit self) -> Mark {
     limit: @limit,
     frontier: @frontier,
     header_bytes: @header_bytes,
-    chunk_starts: @chunk_starts,
     given: @given,
+    layout: proof_only(@layout()),
   })
 
   mark
@@ -62,6 +90,19 @@ pub fn Arena.mark(edit self) -> Mark {
 // Releases every block given since the mark, and ends every later mark. This one stays live. It
 // neither undoes writes nor clears bytes.
 pub fn Arena.roll_back(edit self, mark: Mark) fails EndedMark {
+  claim succeeds == (old self).is_live(mark)
+  claim if succeeds { (old self).layout_at(mark) == @layout() } else { identical(self, old self) }
+  claim @region == old @region and @peak() == (old self).peak()
+  claim if succeeds {
+    every other: Mark {
+      @layout_at(other)
+        == if other.is_later_than(mark) { none } else { (old self).layout_at(other) }
+    }
+  }
+
+  claim never allocates
+  claim never panics
+
   if not @marks.is_live(mark) { fail EndedMark {} }
 
   @peak_at_last_rollback = @peak()
@@ -72,12 +113,24 @@ pub fn Arena.roll_back(edit self, mark: Mark) fails EndedMark {
   @limit = snapshot.limit
   @frontier = snapshot.frontier
   @header_bytes = snapshot.header_bytes
-  @chunk_starts = snapshot.chunk_starts
+  @chunk_starts = proof_only(snapshot.layout.chunk_starts)
   @given = snapshot.given
 }
 
 // Ends the mark and every later one. The blocks stay.
 pub fn Arena.drop_mark(edit self, mark: Mark) fails EndedMark {
+  claim succeeds == (old self).is_live(mark)
+  claim identical(self, if succeeds { Arena { ..old self, marks: @marks } } else { old self })
+  claim if succeeds {
+    every other: Mark {
+      @layout_at(other)
+        == if mark.is_later_than(other) { (old self).layout_at(other) } else { none }
+    }
+  }
+
+  claim never allocates
+  claim never panics
+
   if not @marks.is_live(mark) { fail EndedMark {} }
 
   @marks.keep_oldest(mark.depth)

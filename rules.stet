@@ -81,23 +81,71 @@ pub spec fn Arena.has_intact_headers(self) -> Bool {
   every i, start in @chunk_starts { @region.load_le64(start) == @chunk_start(i + 1) - start }
 }
 
+spec fn Arena.chunk_start(self, index: Int) -> Int { @layout().chunk_start(index) }
+
 // After the last chunk, this is where the next would start.
-spec fn Arena.chunk_start(self, index: Int) -> Int { @chunk_starts.get(index) else @frontier }
+spec fn Layout.chunk_start(self, index: Int) -> Int { @chunk_starts.get(index) else @frontier }
 
 spec fn header_at(start: Size) -> Block { Block { offset: start, size: chunk_header_size } }
 
 // A byte can be in a block, in a header, in a gap or in the free part of the open chunk.
-spec fn Arena.count_uses(self, byte: Int) -> Int {
-  @given.blocks.count(block => block.covers(byte))
+spec fn Layout.count_uses(self, byte: Int) -> Int {
+  @blocks.count(block => block.covers(byte))
     + @chunk_starts.count(start => header_at(start).covers(byte))
-    + @catalog.contents().gaps_covering(byte)
+    + @contents.gaps_covering(byte)
     + Int(@cursor <= byte < @limit)
 }
 
-// A gap's last byte has a use, so it's in a chunk.
-proof fn gaps_lie_in_chunks(arena: Arena) {
-  claim every gap in arena.remembered_gaps() { gap.offset + gap.size <= arena.frontier } by {
-    prove arena.count_uses(gap.offset + gap.size - 1) > 0
+// Each byte of the chunks has exactly one use, and no other byte has any. This holds of an arena
+// now, and of what each of its marks noted.
+spec fn Layout.is_sound(self) -> Bool {
+  header_bytes = chunk_header_size * @chunk_starts.size
+  @cursor <= @limit <= @frontier <= @region_size
+    and @chunk_start(0) == 0
+    and (every i, start in @chunk_starts {
+      start + chunk_header_size < @chunk_start(i + 1) <= @frontier
+    })
+    and (every byte: Int { @count_uses(byte) == Int(0 <= byte < @frontier) })
+    and (every block in @blocks { block.offset + block.size <= @frontier })
+    and @frontier
+      == @blocks.sum(block => block.size) + @contents.bytes() + header_bytes + (@limit - @cursor)
+}
+
+// Whether this has all of an earlier layout's blocks and chunks, and the same region and options.
+spec fn Layout.grew_from(self, earlier: Layout) -> Bool {
+  @region_size == earlier.region_size
+    and @chunk_size == earlier.chunk_size
+    and @contents.capacity == earlier.contents.capacity
+    and earlier.blocks.is_prefix_of(@blocks)
+    and earlier.chunk_starts.is_prefix_of(@chunk_starts)
+    and @chunk_start(earlier.chunk_starts.size) == earlier.frontier
+    and earlier.highest_end() <= @highest_end()
+}
+
+spec fn Layout.highest_end(self) -> Int {
+  if @limit == @frontier { @cursor } else { @frontier }
+}
+
+// The layout that a mark noted, or none unless the mark is live.
+pub spec fn Arena.layout_at(self, mark: Mark) -> Layout? {
+  snapshot = try @marks.snapshots.get(mark.depth)
+  if snapshot.serial == mark.serial { snapshot.layout } else { none }
+}
+
+pub spec fn Arena.is_live(self, mark: Mark) -> Bool { @layout_at(mark) is not none }
+
+pub spec fn Arena.has_taken(self, mark: Mark) -> Bool { mark.serial < @marks.next_serial }
+
+pub spec fn Arena.has_ended(self, mark: Mark) -> Bool { @has_taken(mark) and not @is_live(mark) }
+
+pub spec fn Mark.is_later_than(self, other: Mark) -> Bool { @serial > other.serial }
+
+// A gap's last byte has a use, so it's in a chunk, and not in the free part of the open one.
+proof fn gaps_lie_below_highest_end(arena: Arena) {
+  spec end = arena.layout().highest_end()
+
+  claim every gap in arena.remembered_gaps() { gap.offset + gap.size <= end } by {
+    prove arena.layout().count_uses(gap.offset + gap.size - 1) > 0
   }
 }
 
@@ -114,6 +162,7 @@ spec fn Arena.has_added(
     and @blocks() == before.blocks() + [block]
     and @forgot_only_smallest_since(before)
     and before.frontier <= @frontier
+    and @layout().highest_end() == max(before.layout().highest_end(), block.offset + block.size)
     and @region[..before.frontier] == before.region[..before.frontier]
 }
 
@@ -132,10 +181,10 @@ proof fn block_is_apart(arena: Arena, at: Int) {
   block = arena.blocks()[at]
   prove every i in 0..at { not block.overlaps(arena.blocks()[i]) } by {
     byte = max(block.offset, arena.blocks()[i].offset)
-    prove arena.count_uses(byte) <= 1
+    prove arena.layout().count_uses(byte) <= 1
   }
 
   prove every start in arena.chunk_starts { not block.overlaps(header_at(start)) } by {
-    prove arena.count_uses(max(block.offset, start)) <= 1
+    prove arena.layout().count_uses(max(block.offset, start)) <= 1
   }
 }
