@@ -1,7 +1,7 @@
 // Laws about several calls, each as a function that makes them. This file is only here for its
 // proofs, and the package's users can't import it.
 
-import ./gaparena { Alignment, Arena, Block, Options, RequestSize }
+import ./gaparena { Alignment, Arena, Block, Mark, Options, RequestSize }
 
 pub data Request { size: RequestSize, alignment: Alignment }
 
@@ -29,9 +29,14 @@ pub fn write_to_block(edit arena: Arena, block: Block, bytes: [u8]) {
   arena.bytes(block).copy_from(bytes)
 }
 
-// Even a write through a stale or made-up block can't change where later blocks go.
+// Even a write through a stale or made-up block can't change where later blocks go, what a
+// rollback restores, or the peak.
 pub fn write_to_any_block(edit arena: Arena, block: Block, bytes: [u8]) {
-  claim arena.layout() == (old arena).layout()
+  claim arena.layout() == (old arena).layout() and arena.peak() == (old arena).peak()
+  claim every mark: Mark {
+    arena.layout_at(mark) == (old arena).layout_at(mark)
+      and arena.has_ended(mark) == (old arena).has_ended(mark)
+  }
 
   arena.bytes(block).copy_from(bytes)
 }
@@ -44,7 +49,7 @@ pub fn list_chunks(arena: Arena) -> List<Size> {
   arena.chunk_sizes()
 }
 
-// Until the next release, `bytes` accepts a block and finds what was stored in it.
+// Until a block is released or rolled back, `bytes` accepts it and finds what was stored in it.
 pub fn store_then_store_more(
   edit arena: Arena,
   first: [u8],
@@ -86,9 +91,105 @@ pub fn released_acts_as_new(
   released.report() == fresh.report()
 }
 
+// Anything that changes an arena, but for a write. A mark may be live, ended or another arena's.
+pub type Call =
+  | allocate(Request)
+  | store(List<u8>, Alignment)
+  | mark
+  | roll_back(Mark)
+  | drop_mark(Mark)
+  | release_all
+
+fn make_call(edit arena: Arena, call: Call) {
+  match call {
+    :allocate(request) => _ = block_or_none(edit arena, request)
+    :store(bytes, alignment) => _ = arena.store(bytes, alignment) catch _ { return }
+    :mark => _ = arena.mark()
+    :roll_back(mark) => arena.roll_back(mark) catch _ {}
+    :drop_mark(mark) => arena.drop_mark(mark) catch _ {}
+    :release_all => arena.release_all()
+  }
+}
+
+// After a rollback, an arena gives the same blocks, refusals, gaps, chunks and report as one that
+// was asked for nothing since the mark, whatever the attempt did.
+pub fn rolled_back_acts_as_if_unasked(
+  edit arena: Arena,
+  edit unasked: Arena,
+  attempt: [Call],
+  requests: [Request],
+) -> Bool {
+  proved require arena.layout() == unasked.layout()
+  proved require arena.has_intact_headers() and unasked.has_intact_headers()
+  claim result
+
+  mark = arena.mark()
+  for call in attempt {
+    invariant arena.has_ended(mark) or arena.layout_at(mark) == unasked.layout()
+    invariant arena.has_intact_headers()
+
+    make_call(edit arena, call)
+  }
+
+  arena.roll_back(mark) catch _ { return true }
+  for request in requests {
+    invariant arena.layout() == unasked.layout()
+    invariant arena.has_intact_headers() and unasked.has_intact_headers()
+
+    if not allocate_in_both(edit arena, edit unasked, request) { return false }
+  }
+
+  arena.gaps() == unasked.gaps()
+    and arena.chunk_sizes() == unasked.chunk_sizes()
+    and arena.report() == unasked.report()
+}
+
+// A block from before a mark survives any attempt and its rollback, with its bytes. It's still one
+// of the arena's blocks, so `allocate` keeps later ones apart from it.
+pub fn older_block_survives(edit arena: Arena, block: Block, attempt: [Call]) -> Bool {
+  proved require arena.blocks().has(block)
+  claim if result {
+    arena.blocks() == (old arena).blocks() and arena.bytes(block) == (old arena).bytes(block)
+  }
+
+  mark = arena.mark()
+  for call in attempt {
+    invariant arena.has_ended(mark)
+      or (arena.layout_at(mark) == (old arena).layout()
+        and arena.blocks().has(block)
+        and arena.bytes(block) == (old arena).bytes(block))
+
+    make_call(edit arena, call)
+    proof gaparena.marked_blocks_are_kept(arena, mark)
+  }
+
+  arena.roll_back(mark) catch _ { return false }
+  true
+}
+
+// Once a mark has ended, no run of calls makes the arena accept it again.
+pub fn ended_mark_is_refused(edit arena: Arena, ended: Mark, calls: [Call]) -> Bool {
+  proved require arena.has_ended(ended)
+  claim result
+
+  for call in calls {
+    invariant arena.has_ended(ended)
+
+    make_call(edit arena, call)
+  }
+
+  arena.roll_back(ended) catch _ {
+    arena.drop_mark(ended) catch _ { return true }
+  }
+
+  false
+}
+
 fn allocate_in_both(edit one: Arena, edit other: Arena, request: Request) -> Bool {
   proved require one.layout() == other.layout()
   claim result and one.layout() == other.layout()
+  claim if (old one).has_intact_headers() { one.has_intact_headers() }
+  claim if (old other).has_intact_headers() { other.has_intact_headers() }
 
   block_or_none(edit one, request) == block_or_none(edit other, request)
 }

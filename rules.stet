@@ -140,6 +140,11 @@ pub spec fn Arena.has_ended(self, mark: Mark) -> Bool { @has_taken(mark) and not
 
 pub spec fn Mark.is_later_than(self, other: Mark) -> Bool { @serial > other.serial }
 
+// While a mark is live, the arena has every block that it had at the mark.
+pub proof fn marked_blocks_are_kept(arena: Arena, mark: Mark) {
+  claim if arena.layout_at(mark) is some(noted) { noted.blocks.is_prefix_of(arena.blocks()) }
+}
+
 // A gap's last byte has a use, so it's in a chunk, and not in the free part of the open one.
 proof fn gaps_lie_below_highest_end(arena: Arena) {
   spec end = arena.layout().highest_end()
