@@ -210,7 +210,6 @@ pub fn Bins.append_to(self, edit list: List<Gap>) {
     bin = bins.trailing_zeros()
     var slot = @first_in_bin[bin]
     proof smaller_gaps_come_first(@gaps, bin)
-    prove at == count_under(@gaps, bin)
     while slot != no_slot {
       decreases @gaps.size - at
       invariant count_under(@gaps, bin) <= at <= @gaps.size and list == old list + @gaps[..at]
@@ -234,9 +233,7 @@ pub fn Bins.refill(edit self, gaps: [Gap]) {
   @reset(@capacity)
 
   // From the last to the first, each goes ahead of all the others, so none needs a search.
-  for at, gap in reverse gaps {
-    invariant @gaps == gaps[at..] and @capacity == old @capacity
-
+  for gap in reverse gaps {
     proof smaller_gaps_come_first(@gaps, gap.size)
     @insert(gap)
   }

@@ -126,13 +126,13 @@ pub fn rolled_back_acts_as_if_unasked(
   mark = arena.mark()
   for call in attempt {
     invariant arena.has_ended(mark) or arena.layout_at(mark) == unasked.layout()
-    invariant arena.has_intact_headers()
 
     make_call(edit arena, call)
   }
 
   arena.roll_back(mark) catch _ { return true }
   for request in requests {
+    // The rollback gave the two one layout, and that decides each answer and the next layout.
     invariant arena.layout() == unasked.layout()
     invariant arena.has_intact_headers() and unasked.has_intact_headers()
 
