@@ -3,7 +3,8 @@
 A bump arena that fills its gaps. A parser that mixes odd-length strings with strictly aligned
 records leaves a plain arena full of padding. This one keeps a small catalog of the padding that it
 skipped and the chunk ends that it abandoned, and slips later requests into them. Blocks have no
-headers, everything is released together, and a report accounts for every byte.
+headers, everything is released together or rolled back to a mark, and a report accounts for every
+byte.
 
 Add it to a Stet program with `stet add PATH local/gaparena`, where PATH is this folder.
 
@@ -37,6 +38,49 @@ bytes in the region    1,048,576
 [demo/main.stet](demo/main.stet) is a small parser to start from. Its script takes 640,000 bytes in
 a plain arena, and 390,784 in this one. To run it: `stet build demo/main.stet -o tmp/demo && tmp/demo`.
 
+## Backtracking
+
+Take a mark before an attempt, and roll back to it if the attempt fails.
+
+```stet
+import local/gaparena { Arena, Block }
+
+// Stores each name of a list such as "a, b", and gives up at the first thing that isn't a name.
+fn parse_names(edit arena: Arena, text: Str) -> List<Block>? {
+  var names = List<Block>()
+  for name in text.split_text(", ") {
+    if not name.bytes.all(byte => byte.is_letter()) { return none }
+    names.push(arena.store(name))
+  }
+
+  names
+}
+
+fn main() {
+  var arena = Arena(1 << 20)
+  text = "width, height, 2 + 2"
+
+  mark = arena.mark()
+  names = parse_names(edit arena, text)
+  if names is none { arena.roll_back(mark) }  // Takes back "width" and "height".
+  arena.drop_mark(mark)  // A mark stays live after a rollback, so drop it either way.
+
+  nodes = names else [arena.store("expression")]
+  Console.print("The first node is at {nodes[0].offset}, and the peak is {arena.peak()}.")
+}
+```
+```text
+The first node is at 8, and the peak is 19.
+```
+
+A rollback releases every block given since the mark, even one that slipped into an older gap. The
+gaps, the chunks and the report are again as they were. It doesn't undo writes, so if the attempt
+linked an older block to a newer one, take that link out yourself.
+
+Marks nest to any depth. A mark ends when it's dropped, when an earlier one is dropped or rolled
+back to, or when everything is released. A mark from another arena is either refused, or taken for
+one of this arena's live marks.
+
 ## Calls
 
 | Call | What it does |
@@ -45,15 +89,19 @@ a plain arena, and 390,784 in this one. To run it: `stet build demo/main.stet -o
 | `allocate(size, alignment)` | Returns a `Block { offset, size }`, or fails with `OutOfSpace`. The alignment is a power of two, and 1 by default. |
 | `store(bytes, alignment)` | Allocates a block, and copies bytes or text into it. |
 | `bytes(block)` | Returns the block's bytes, to read or to change in place. |
-| `release_all()` | Releases every block. It doesn't clear their bytes. |
+| `release_all()` | Releases every block, and ends every mark. It doesn't clear any bytes. |
+| `mark()` | Notes the arena as it is now, and returns a `Mark`. It's never refused. |
+| `roll_back(mark)` | Releases every block given since, and ends every later mark, or fails with `EndedMark`. The mark stays live. |
+| `drop_mark(mark)` | Ends the mark and every later one, or fails with `EndedMark`. The blocks stay. |
+| `peak()` | Returns the highest end of any block given since the last release, rolled back or not. That's the smallest region that would have given the same blocks. |
 | `report()` | Says where each byte of the region went. Print it, or read its fields. |
 | `gaps()`, `chunk_sizes()` | List the remembered gaps and the chunks. |
 
 Alignment is measured from the start of the region. If you pass a block's bytes to a library in C or
 Rust, their address in memory may be less aligned than their offset.
 
-A block is only an offset and a size, so use it only with its own arena, and not after
-`release_all`. A stale block can reach another's bytes.
+A block is only an offset and a size, so use it only with its own arena, and not after it's
+released or rolled back. A stale block can reach another's bytes.
 
 ## Where a block goes
 
@@ -65,7 +113,7 @@ A block is only an offset and a size, so use it only with its own arena, and not
 4. Or else into a new chunk, and the end of the old one becomes a gap.
 
 All padding becomes a gap too. A full catalog forgets its smallest gap, whose bytes are then lost
-until the next release.
+until the next release, or a rollback to before it was forgotten.
 
 ## Speed
 
@@ -80,18 +128,34 @@ bytes used. To repeat them: `stet build bench/main.stet -o tmp/bench && tmp/benc
 
 At worst a request looks at every remembered gap, so keep the catalog small.
 
+A mark saves the remembered gaps, so its cost depends on how many there are. These were about the
+same with a thousand blocks and with ten million. To repeat the times:
+`stet build bench/marks.stet -o tmp/marks && tmp/marks`.
+
+| Remembered gaps | Taking and dropping a mark | Rolling back | Memory for each live mark |
+|-|-|-|-|
+| 0 | 5 ns | 7 ns | 80 bytes |
+| 4 | 10 ns | 17 ns | 148 bytes |
+| 16 | 35 ns | 55 ns | 352 bytes |
+| 255 | 800 ns | 850 ns | 4,415 bytes |
+
+A rollback also resets each slot of the catalog, so a large one costs a little even when it's empty.
+The memory is on the heap beside the region. It's kept for later marks until the arena is dropped,
+so `mark` only allocates when the live marks need more than they ever have. A hundred million
+attempts took no more memory than a thousand.
+
 ## What's proved
 
 These hold for every region size, every choice of options and every run of calls, so long as memory
-doesn't run out. The claims are in gaparena.stet, in terms that rules.stet and layout.stet define,
-and those about several calls are in proved.stet.
+doesn't run out. The claims are in gaparena.stet and marks.stet, in terms that rules.stet and
+layout.stet define, and those about several calls are in proved.stet.
 
 - **Size and alignment.** A block has the size that was asked for, and its offset is a multiple of
   the alignment. `store` leaves the given bytes in it.
 - **No overlap.** A block lies inside the region. Each byte of a chunk is in exactly one block,
   header, remembered gap, forgotten gap or free part of the open chunk.
-- **Blocks last.** Until the next release, `bytes` accepts a block, and its bytes aren't changed by
-  `allocate`, by `store` or by a write to another block.
+- **Blocks last.** Until a block is released or rolled back, `bytes` accepts it, and its bytes
+  aren't changed by `allocate`, by `store`, by the calls for marks or by a write to another block.
 - **Tightest gap first.** If a remembered gap can hold a block that isn't empty, the block goes into
   the smallest that can. All four steps of "Where a block goes" are followed exactly.
 - **A bounded catalog.** It never holds more than `max_gaps`. A gap is only forgotten when the
@@ -102,19 +166,31 @@ and those about several calls are in proved.stet.
   space they add up to the region's size.
 - **Releasing.** A released arena gives the same blocks, refusals and report as a new one, but
   its old bytes are still there.
-- **No panics or endless loops.** Every call ends, and none panics except on the mistakes below.
+- **Taking and dropping marks.** Neither changes anything but which marks are live. A live mark is
+  always accepted, and marks end just when "Backtracking" says.
+- **Rolling back.** Whatever calls came between, the arena then gives the same blocks, refusals,
+  gaps, chunks and report as if nothing had been asked for since the mark. No byte of the region
+  changes. A block from before the mark is still there, and no later block overlaps it.
+- **Ended marks.** An ended mark is refused from then on, and that changes nothing. All of these
+  rules hold whatever mark is passed, even another arena's.
+- **The peak.** It's 0 in a new or released arena. A block that ends past it raises it to that end,
+  and nothing else changes it.
+- **No panics or endless loops.** Every call ends, and none panics except on the mistakes below, or
+  on one arena's 2^63rd mark, which would take centuries to reach.
 
-The compiler also checks that `allocate` and `store` don't use the heap.
+The compiler also checks that `allocate`, `store`, `roll_back` and `drop_mark` don't use the heap.
 
 ### Where the proofs stop
 
-They cover the blocks that this arena has returned since its last release. A write through a stale
-or made-up block can change another block's bytes or a header, and `bytes` can't tell. It can't
-change where later blocks go, but `chunk_sizes` is only proved right while the headers are intact.
+They cover the blocks that this arena has returned, until they're released or rolled back. A write
+through a stale or made-up block can change another block's bytes or a header, and `bytes` can't
+tell. It can't change where later blocks go or what a rollback restores, but `chunk_sizes` is only
+proved right while the headers are intact.
 
-`stet add` still counts one guard, three loops and one `panic`, and says that the claims may rule
+`stet add` still counts two guards, three loops and one `panic`, and says that the claims may rule
 them out. The `panic` is the last mistake below. The rest are covered by the package's
-`must only panic explicitly` and `must terminate` lines, which `stet prove` proves.
+`must only panic explicitly` and `must terminate` lines, which `stet prove` proves. They leave only
+the guard on the count of marks.
 
 ## What's checked at run time
 
@@ -129,10 +205,13 @@ These mistakes of a caller panic, as tests/mistakes.tests shows:
 
 - The default options and alignment, and that a header takes 8 bytes.
 - A report's `remembered.total()` and `forgotten.total()`.
-- How a refusal and a report are printed.
+- That the peak is the smallest region that would have given the same blocks.
+- That more attempts take no more memory. A mark's time is only measured.
+- How a refusal, an ended mark and a report are printed.
 - The demo.
 
 The proved rules are tested too. Random runs are compared with a plain arena (tests/plain.tests),
-with small chunks and with the default ones, and checked for harm (tests/rules.tests).
-test/long_script.stet fills 128 MiB with seven million blocks, and test/huge_region.stet uses blocks
-and gaps past 4 GiB.
+with small chunks and with the default ones, and checked for harm (tests/rules.tests), with marks
+and without. test/long_script.stet fills 128 MiB with seven million blocks, test/huge_region.stet
+uses blocks and gaps past 4 GiB, and test/many_marks.stet makes a million attempts and nests 100,000
+marks.

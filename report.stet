@@ -15,7 +15,7 @@ pub data Report {
   // Gaps that later requests can still fill.
   remembered: GapBytes,
 
-  // Gaps that the catalog had no room for, which are lost until everything is released.
+  // Gaps that the catalog had no room for, which are lost until a release or a rollback.
   forgotten: GapBytes,
 
   // The chunks' headers.
