@@ -1,6 +1,9 @@
 # Notes
 
 ## Open questions
+- **Can I trim a block that's older than a live mark?** Not to a smaller size, until that mark ends.
+  Rule 9 has a rollback make the block whole again, and by then a later block could have overwritten
+  its tail, which breaks rule 10. So that trim is refused, though the block is the newest.
 - **What counts as bookkeeping?** The 8-byte header at the start of each chunk. The catalog and
   the marks live beside the region, so they're no part of the region's sum.
 - **Can the region grow?** No. The spec speaks of one region with a size, so chunks are cut from it
@@ -9,24 +12,26 @@
   inside the gap doesn't make it tighter, since that padding is still free afterward.
 
 ## Rules that must always hold
-1. My block has the size and the alignment that I asked for.
+1. My block has the size that I asked for or last trimmed it to, and the alignment that I asked for.
 2. My block lies inside the region, and shares no byte with another block or with bookkeeping.
 3. If a remembered gap can hold my block, it goes into the tightest one that can.
 4. The catalog never holds more gaps than I allowed, and a full one forgets its smallest.
 5. Requested bytes, remembered gaps, forgotten gaps, bookkeeping and untouched space add up to the
    region's size.
-6. I'm only refused if my block fits no remembered gap, the open chunk or a new one, and a refusal
-   changes nothing.
+6. My request is only refused if my block fits no remembered gap, the open chunk or a new one, and a
+   refusal changes nothing.
 7. Once I release everything, the arena places blocks just as a new one would.
 8. Until then, or until I roll back to a mark that's older than my block, I can still reach it, and
    only my own writes to it change its bytes, so long as nobody writes through a stale or made-up
-   block.
+   block. Once I trim it, that holds of the trimmed block, and the old one is stale.
 9. After I roll back, the arena gives the same blocks, refusals, gaps, chunks and report as if I had
    asked for nothing since the mark.
 10. A block that I got before the mark survives the rollback with its bytes, and no later block
     overlaps it.
 11. An ended mark is always refused, and never costs me a block.
 12. A mark from another arena may not be caught, but never leaves this one unsound.
+13. A trimmed block keeps its bytes up to its new size, and no later block overlaps them.
+14. A refused trim changes nothing.
 
 ## Other rules
 - Alignment is measured from the start of the region, and not from an address in memory.
@@ -38,11 +43,12 @@
   then the bytes after it, and both keep the gap's cause in the report.
 - A forgotten gap only comes back by a rollback to a mark that remembered it, and neighboring gaps
   aren't merged.
-- An empty block is at offset 0, takes no space and is never refused.
+- A request for an empty block is never refused. The block is at offset 0, takes no space and
+  becomes the newest, like any other. A block that's trimmed to nothing keeps its offset.
 - A block never spans two chunks, so a request can be refused though the report shows enough
   untouched bytes in all.
-- A chunk of a block's own ends where the block does, and the last ordinary chunk is cut short at
-  the end of the region.
+- A chunk of a block's own ends where the block did before any trim, and the last ordinary chunk is
+  cut short at the end of the region.
 - With a `chunk_size` under 36, every block that fits no gap gets a chunk of its own, and so costs
   a header.
 - Untouched space is the rest of the open chunk, and everything after the last chunk.
@@ -52,8 +58,15 @@
 - A rollback releases every block given since its mark, and neither undoes writes nor clears bytes.
   The mark stays live, and every later one ends.
 - Dropping a mark ends it and every later one, and changes nothing else. A release ends them all.
-- The peak is the highest end of any block given since the last release, rolled back or not. It's no
-  part of the report.
+- The peak is the highest end of any block given since the last release, even one that was then
+  trimmed or rolled back. It's no part of the report.
+- Only the newest block can be trimmed, to any size from 0 to its own. The trimmed block has the
+  same offset and is then the newest. Trimming to the same size changes nothing, even under a mark.
+- A refused request doesn't change which block is the newest, and a new or released arena has none.
+  After a rollback, the newest is the one that was at the mark.
+- If a trimmed block ended where the open chunk's free space begins, its tail rejoins that space.
+  Otherwise the tail is a new gap of padding, even if the block was in a chunk's end.
+- A trim clears no bytes and changes no chunk's size, and its tail no longer counts as requested.
 - Taking, dropping or rolling back to a mark takes no longer for there being more blocks or chunks.
   Memory beside the region grows with the most marks live at once, and not with the attempts.
-- Requests use no heap, and a program that takes no marks pays no time for them.
+- Requests and trims use no heap, and a program that takes no marks pays no time for them.
