@@ -3,7 +3,7 @@
 
 pub module
 
-part layout, marks, rules
+part layout, marks, rules, trim
 
 must only panic explicitly
 must terminate
@@ -68,8 +68,9 @@ pub type Arena {
   given: GivenBlocks = GivenBlocks {},
   marks: Marks = Marks {},
 
-  // Only a rollback lowers the blocks' highest end, so requests needn't keep track of the peak.
-  peak_at_last_rollback: Size = 0,
+  // The peak at the last rollback or trim. Only those lower the blocks' highest end, so requests
+  // needn't keep track of the peak.
+  earlier_peak: Size = 0,
 }
   claim @cursor <= @limit <= @frontier <= @region.size
   claim @header_bytes == chunk_header_size * @chunk_starts.size
@@ -87,16 +88,33 @@ pub type Arena {
     }
   }
 
-// The blocks that have been returned and not released since. Only their total size is stored.
-type GivenBlocks { total_size: Size = 0, blocks: ProofOnly<List<Block>> = proof_only([]) }
-  claim @total_size == @blocks.sum(block => block.size)
+// The blocks that have been returned and not released since. Only their total size and the newest
+// of them are stored.
+type GivenBlocks {
+  total_size: Size = 0,
+  newest: Block? = none,
+  blocks: ProofOnly<List<Block>> = proof_only([]),
+}
+  claim @total_size == @blocks.sum(block => block.size) and @newest == @blocks.last()
 
 inline fn GivenBlocks.add(edit self, offset: Size, size: Size) -> Block {
   proved require @total_size + size <= max_size
 
+  block = Block { offset, size }
   @total_size += size
-  @blocks = proof_only(@blocks + [Block { offset, size }])
-  Block { offset, size }
+  @newest = block
+  @blocks = proof_only(@blocks + [block])
+  block
+}
+
+inline fn GivenBlocks.trim_newest(edit self, block: Block, size: Size) -> Block {
+  proved require @newest == block and size <= block.size
+
+  trimmed = Block { ..block, size }
+  @total_size -= block.size - size
+  @newest = trimmed
+  @blocks = proof_only(@blocks[..@blocks.size - 1] + [trimmed])
+  trimmed
 }
 
 pub fn Arena.new(region_size: Size, options: Options = Options {}) -> Arena {
@@ -259,7 +277,8 @@ pub fn Arena.store(edit self, bytes: [u8], alignment: Alignment = 1) -> Block fa
 }
 
 // Returns a block's bytes, to read or to change in place. The block has to be this arena's, and
-// not released or rolled back. Blocks have no headers, so only one beyond the chunks is caught.
+// not released, rolled back or replaced by a trim. Blocks have no headers, so only one beyond the
+// chunks is caught.
 pub fn Arena.bytes(self, block: Block) -> edit [u8] {
   // The second comparison always holds. It spares a caller from proving that the range is valid.
   require block.offset + block.size <= @frontier <= @region.size
@@ -300,12 +319,12 @@ pub fn Arena.report(self) -> Report {
   }
 }
 
-// The highest end of any block given since the last release, rolled back or not. That's the
-// smallest region that would have given the same blocks.
+// The highest end of any block given since the last release, even one that was then trimmed or
+// rolled back. That's the smallest region that would have given the same blocks.
 pub fn Arena.peak(self) -> Size {
-  // The last chunk is either the open one, or a block's own, which ends where that block does.
+  // The last chunk is either the open one, or a block's own, which ends where that block did.
   highest_end = if @limit == @frontier { @cursor } else { @frontier }
-  max(@peak_at_last_rollback, highest_end)
+  max(@earlier_peak, highest_end)
 }
 
 // Lists the remembered gaps in the order that they're tried, which is smallest first.
@@ -364,5 +383,5 @@ pub fn Arena.release_all(edit self) {
   @chunk_starts = proof_only([])
   @given = GivenBlocks {}
   @marks.keep_oldest(0)
-  @peak_at_last_rollback = 0
+  @earlier_peak = 0
 }

@@ -105,7 +105,7 @@ pub fn Arena.roll_back(edit self, mark: Mark) fails EndedMark {
 
   if not @marks.is_live(mark) { fail EndedMark {} }
 
-  @peak_at_last_rollback = @peak()
+  @earlier_peak = @peak()
   @marks.keep_oldest(mark.depth + 1)
   snapshot = @marks.snapshots[mark.depth]
   @catalog.restore(snapshot.catalog, @marks.saved_gaps)

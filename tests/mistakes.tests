@@ -34,6 +34,17 @@ test "a negative size panics" {
   expect not panics((edit arena) => _ = arena.allocate(0))
 }
 
+fn trim_or_ignore(edit arena: Arena, block: Block, size: Int) {
+  _ = arena.trim(block, size) catch _ { return }
+}
+
+test "trimming to a negative size panics, whether or not the block is the newest" {
+  size = each(-1, Int.min_value())
+  block = Block { offset: each(8, 9), size: 3 }
+  expect panics((edit arena) => trim_or_ignore(edit arena, block, size))
+  expect not panics((edit arena) => trim_or_ignore(edit arena, block, 0))
+}
+
 test "a region size or a chunk size that's negative or over 2^56 panics" {
   size = each(-1, (1 << 56) + 1)
   expect panics((edit arena) => arena = Arena(size))

@@ -1,0 +1,182 @@
+// Trims the newest block, as a parser that reads a stream would.
+
+import gaparena { Arena, Block, Gap, GapBytes, Options, RefusedTrim, Report }
+
+// The report of an arena with one chunk, and no waste but padding.
+fn report_of(
+  requested: Int,
+  untouched: Int,
+  remembered: Size = 0,
+  forgotten: Size = 0,
+  region_size: Int = 8192,
+) -> Report {
+  Report {
+    region_size,
+    requested,
+    remembered: GapBytes { padding: remembered, chunk_ends: 0 },
+    forgotten: GapBytes { padding: forgotten, chunk_ends: 0 },
+    bookkeeping: 8,
+    untouched,
+  }
+}
+
+fn padding(size: Size, at: Size) -> Gap { Gap { offset: at, size, cause: :padding } }
+
+// Asks for a block, and expects it at this offset.
+fn ask(edit arena: Arena, size: Size, at: Size, alignment: Int = 1) -> Block {
+  block = arena.allocate(size, alignment)
+  expect block == Block { offset: at, size }
+  block
+}
+
+test "a tail in the open chunk rejoins its free space" {
+  var arena = Arena(8192)
+  block = ask(edit arena, 256, at: 8)
+  arena.bytes(block)[..5].copy_from("width")
+  word = arena.trim(block, 5)
+  expect word == Block { offset: 8, size: 5 } and arena.bytes(word) == "width"
+  expect arena.gaps().is_empty() and arena.report() == report_of(5, untouched: 8179)
+  expect arena.store("if").offset == 13 and arena.peak() == 264
+}
+
+test "a tail in a gap becomes a gap" {
+  var arena = Arena(8192)
+  _ = ask(edit arena, 1, at: 8)
+  _ = ask(edit arena, 8, at: 64, alignment: 64)
+  block = ask(edit arena, 40, at: 9)
+  _ = arena.trim(block, 10)
+  expect arena.gaps() == [padding(15, at: 49), padding(30, at: 19)]
+  expect arena.report() == report_of(19, untouched: 8120, remembered: 45)
+  _ = ask(edit arena, 20, at: 19)
+}
+
+test "a tail in a block's own chunk becomes a gap, and the chunk keeps its size" {
+  var arena = Arena(8192)
+  block = ask(edit arena, 2000, at: 8)
+  _ = arena.trim(block, 1500)
+  expect arena.chunk_sizes() == [2008] and arena.gaps() == [padding(500, at: 1508)]
+  expect arena.report() == report_of(1500, untouched: 6184, remembered: 500)
+  _ = ask(edit arena, 400, at: 1512, alignment: 8)
+  expect arena.peak() == 2008
+}
+
+test "a full catalog forgets a small tail" {
+  var arena = Arena(8192, Options { max_gaps: 1 })
+  _ = ask(edit arena, 1, at: 8)
+  _ = ask(edit arena, 8, at: 64, alignment: 64)
+  block = ask(edit arena, 20, at: 9)
+  _ = arena.trim(block, 16)
+  expect arena.gaps() == [padding(35, at: 29)]
+  expect arena.report() == report_of(25, untouched: 8120, remembered: 35, forgotten: 4)
+}
+
+test "only the newest block can be trimmed, and to no more than its size" {
+  var arena = Arena(8192)
+  first = ask(edit arena, 10, at: 8)
+  second = ask(edit arena, 10, at: 18)
+  expect arena.trim(first, 4) fails :not_newest
+  expect arena.trim(second, 11) fails :larger_than_block
+  expect arena.trim(second, 10) == second and arena.report().requested == 20
+  expect arena.allocate(9000) fails gaparena.OutOfSpace { .. }
+
+  shorter = arena.trim(second, 6)
+  expect arena.trim(second, 3) fails :not_newest
+  expect arena.trim(shorter, 0) == Block { offset: 18, size: 0 }
+  byte = ask(edit arena, 1, at: 18)
+  arena.release_all()
+  expect arena.trim(byte, each(0, 1)) fails :not_newest
+}
+
+test "a trim makes room in a full region" {
+  var arena = Arena(64)
+  _ = ask(edit arena, 4, at: 8)
+  block = ask(edit arena, 52, at: 12)
+  expect arena.allocate(1) fails gaparena.OutOfSpace { .. }
+  _ = arena.trim(block, 2)
+  _ = ask(edit arena, 50, at: 14)
+  expect arena.report() == report_of(56, untouched: 0, region_size: 64)
+}
+
+test "a size over 2^56 is only refused" {
+  var arena = Arena(8192)
+  block = arena.store("width")
+  expect arena.trim(block, each((1 << 56) + 1, Int.max_value())) fails :larger_than_block
+}
+
+test "a new arena has no newest block, and an empty block is the newest like any other" {
+  var arena = Arena(8192)
+  expect arena.trim(Block { offset: 0, size: 0 }, 0) fails :not_newest
+  word = arena.store("width")
+  empty = arena.allocate(0)
+  expect arena.trim(word, 2) fails :not_newest
+  expect arena.trim(empty, 0) == empty and arena.report() == report_of(5, untouched: 8179)
+}
+
+test "a tail in a chunk's end counts as padding" {
+  var arena = Arena(1024, Options { chunk_size: 128 })
+  for _ in 0..6 { _ = arena.allocate(22) }
+  block = ask(edit arena, 8, at: 118)
+  _ = arena.trim(block, 3)
+  expect arena.gaps() == [Gap { offset: 126, size: 2, cause: :chunk_end }, padding(5, at: 121)]
+}
+
+test "a trim doesn't clear the tail" {
+  var arena = Arena(8192)
+  block = arena.store("width")
+  _ = arena.trim(block, 2)
+  next = arena.allocate(3)
+  expect arena.bytes(next) == "dth"
+}
+
+test "a block that's older than a live mark stays whole until the mark ends" {
+  var arena = Arena(8192)
+  block = arena.store("width")
+  mark = arena.mark()
+  expect arena.trim(block, 2) fails :older_than_mark
+  expect arena.trim(block, 5) == block
+
+  attempt = arena.store("guess")
+  arena.roll_back(mark)
+  expect arena.trim(attempt, 2) fails :not_newest
+  expect arena.trim(block, 2) fails :older_than_mark
+  expect arena.bytes(block) == "width" and arena.report() == report_of(5, untouched: 8179)
+
+  arena.drop_mark(mark)
+  expect arena.trim(block, 2) == Block { offset: 8, size: 2 }
+}
+
+test "a block that's newer than every live mark can be trimmed, and then rolled back" {
+  var arena = Arena(8192)
+  _ = arena.store("let")
+  outer = arena.mark()
+  block = ask(edit arena, 256, at: 11)
+  inner = arena.mark()
+  expect arena.trim(block, 5) fails :older_than_mark
+  arena.drop_mark(inner)
+  shorter = arena.trim(block, 5)
+  expect arena.trim(shorter, 0) == Block { offset: 11, size: 0 }
+
+  arena.roll_back(outer)
+  expect arena.report() == report_of(3, untouched: 8181) and arena.peak() == 267
+}
+
+test "a block in a gap that ends at the free space rejoins it, and a rollback undoes that" {
+  var arena = Arena(8192)
+  _ = ask(edit arena, 1, at: 8)
+  record = ask(edit arena, 8, at: 64, alignment: 64)
+  _ = arena.trim(record, 0)
+  mark = arena.mark()
+  block = ask(edit arena, 55, at: 9)
+  _ = arena.trim(block, 1)
+  expect arena.gaps().is_empty() and arena.report() == report_of(2, untouched: 8182)
+
+  arena.roll_back(mark)
+  expect arena.gaps() == [padding(55, at: 9)] and arena.peak() == 72
+  expect arena.report() == report_of(1, untouched: 8128, remembered: 55)
+}
+
+expect RefusedTrim.all.map(refusal => "{refusal}") == [
+  "only the newest block can be trimmed",
+  "a block can't be trimmed to more than its size",
+  "a block can't be trimmed while a mark that was taken after it is live",
+]

@@ -1,0 +1,38 @@
+// Trimming, which gives back the unused end of the newest block.
+
+part of gaparena
+
+// Why a block couldn't be trimmed. If several of these apply, it's the first.
+pub type RefusedTrim = not_newest | larger_than_block | older_than_mark
+
+RefusedTrim is Shown {
+  fn text(self) -> Text {
+    match self {
+      :not_newest => "only the newest block can be trimmed"
+      :larger_than_block => "a block can't be trimmed to more than its size"
+      :older_than_mark => "a block can't be trimmed while a mark that was taken after it is live"
+    }
+  }
+}
+
+// Keeps the first bytes of the newest block, and gives back the rest. Use the block that this
+// returns in place of the old one. It clears no bytes, and a refusal changes nothing.
+pub fn Arena.trim(edit self, block: Block, size: RequestSize) -> Block fails RefusedTrim {
+  if @given.newest != block { fail :not_newest }
+  if size > block.size { fail :larger_than_block }
+  if size == block.size { return block }
+
+  // A rollback has to bring the whole block back with its bytes, so its tail can't be reused.
+  if not @has_given_bytes_since_marks() { fail :older_than_mark }
+
+  @earlier_peak = @peak()
+  tail = Gap { offset: block.offset + size, size: block.size - size, cause: :padding }
+  if block.offset + block.size == @cursor { @cursor = tail.offset } else { @catalog.remember(tail) }
+  @given.trim_newest(block, size)
+}
+
+// Unless the newest block is empty, this says whether it's newer than every live mark.
+fn Arena.has_given_bytes_since_marks(self) -> Bool {
+  snapshot = @marks.snapshots.last() else return true
+  @given.total_size > snapshot.given.total_size
+}
