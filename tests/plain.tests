@@ -1,13 +1,13 @@
 // Compares the arena with a slow and plain one, which calls none of its code.
 
-import gaparena { Arena, Cause, EndedMark, Gap, GapBytes, Mark, Options, Report }
-import ./workloads { Step, Workload, long_workload, random_workload, with_marks }
+import gaparena { Arena, Block, Cause, EndedMark, Gap, GapBytes, Mark, Options, Report }
+import ./workloads { Step, Workload, long_workload, random_workload, with_marks, with_trims }
 
 type PlainArena {
   region_size: Int,
   options: Options,
   chunks: List<Size> = [],
-  requests: List<Int> = [],
+  blocks: List<Block> = [],
   remembered: List<Gap> = [],  // The newest is first.
   forgotten: List<Gap> = [],
   free_from: Int = 0,
@@ -29,10 +29,26 @@ fn PlainArena.skip(edit self, from: Int, to: Int, cause: Cause) {
 fn PlainArena.gaps(self) -> List<Gap> { @remembered.sorted_by(gap => gap.size) }
 
 fn PlainArena.allocate(edit self, size: Int, alignment: Int) -> Int? {
-  if size == 0 { return 0 }
-  offset = try @place(size, alignment)
-  @requests.push(size)
+  offset = if size == 0 { 0 } else { try @place(size, alignment) }
+  @blocks.push(Block { offset, size })
   offset
+}
+
+// Says why the trim is refused, if it is. The oldest few blocks are from before a live mark.
+fn PlainArena.trim(edit self, block: Block, size: Int, marked_count: Int) -> gaparena.RefusedTrim? {
+  if @blocks.last() != block { return :not_newest }
+  if size > block.size { return :larger_than_block }
+  if size < block.size and @blocks.size == marked_count { return :older_than_mark }
+
+  end = block.offset + block.size
+  if end == @free_from {
+    @free_from = block.offset + size
+  } else {
+    @skip(block.offset + size, end, :padding)
+  }
+
+  @blocks[@blocks.size - 1].size = size
+  none
 }
 
 fn PlainArena.place(edit self, size: Int, alignment: Int) -> Int? {
@@ -71,7 +87,7 @@ fn PlainArena.place(edit self, size: Int, alignment: Int) -> Int? {
 fn PlainArena.report(self) -> Report {
   Report {
     region_size: @region_size,
-    requested: @requests.sum(),
+    requested: @blocks.sum(block => block.size),
     remembered: bytes_in(@remembered),
     forgotten: bytes_in(@forgotten),
     bookkeeping: 8 * @chunks.size,
@@ -84,6 +100,12 @@ fn bytes_in(gaps: [Gap]) -> GapBytes {
     padding: gaps.sum(gap => if gap.cause == :padding { gap.size } else { 0 }),
     chunk_ends: gaps.sum(gap => if gap.cause == :chunk_end { gap.size } else { 0 }),
   }
+}
+
+fn trim_or_refusal(edit arena: Arena, block: Block, size: Int) -> gaparena.RefusedTrim? {
+  trimmed = arena.trim(block, size) catch refusal { return refusal }
+  expect trimmed == Block { ..block, size }
+  none
 }
 
 fn expect_agreement(workload: Workload) {
@@ -124,6 +146,11 @@ fn expect_agreement(workload: Workload) {
       } else {
         expect arena.drop_mark(marks[number]) fails EndedMark {}
       }
+      :trim(newer_count, size) => {
+        block = workloads.block_to_trim(plain.blocks, newer_count)
+        marked_count = copies.map((_, noted) => noted.blocks.size).max() else 0
+        expect trim_or_refusal(edit arena, block, size) == plain.trim(block, size, marked_count)
+      }
     }
 
     expect arena.gaps() == plain.gaps()
@@ -147,6 +174,15 @@ test "they agree when marks are taken, rolled back to and dropped" (seed: u64) {
 
 test "they agree on long runs with marks" (seed: u64) {
   expect_agreement(with_marks(long_workload(seed), seed))
+}
+
+test "they agree when blocks are trimmed, with marks and without" (seed: u64) {
+  expect_agreement(with_trims(random_workload(seed), seed))
+  expect_agreement(with_trims(with_marks(random_workload(seed), seed), seed))
+}
+
+test "they agree on long runs with marks and trims" (seed: u64) {
+  expect_agreement(with_trims(with_marks(long_workload(seed), seed), seed))
 }
 
 test "they agree on tiny regions and chunks" {

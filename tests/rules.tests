@@ -1,7 +1,7 @@
 // Looks for harm to a caller, without knowing where the arena means to put a block.
 
 import gaparena { Arena, Block, Mark, chunk_header_size }
-import ./workloads { Step, Workload, random_workload, with_marks }
+import ./workloads { Step, Workload, random_workload, with_marks, with_trims }
 
 // Says whether the blocks, the remembered gaps and the headers are apart and inside the region.
 fn nothing_overlaps(arena: Arena, blocks: [Block], region_size: Int) -> Bool {
@@ -21,34 +21,42 @@ fn nothing_overlaps(arena: Arena, blocks: [Block], region_size: Int) -> Bool {
   end <= region_size
 }
 
-// A mark, and how many blocks its taker had then.
-data Taken { mark: Mark, block_count: Size }
+// A mark, and the blocks that its taker had then.
+data Taken { mark: Mark, blocks: List<Block> }
 
-// Takes any step but a request, and returns how many of the caller's blocks are left.
-fn manage(edit arena: Arena, edit marks: List<Taken>, step: Step, block_count: Size) -> Size {
+// Takes any step but a request, and leaves the caller with the blocks that it may still use.
+fn manage(edit arena: Arena, edit marks: List<Taken>, edit blocks: List<Block>, step: Step) {
   match step {
     :allocate(_, _) => panic("a request is left to the test")
     :release_all => {
       arena.release_all()
-      return 0
+      blocks.clear()
     }
-    :mark => marks.push(Taken { mark: arena.mark(), block_count })
+    :mark => marks.push(Taken { mark: arena.mark(), blocks })
     :roll_back(number) => {
-      arena.roll_back(marks[number].mark) catch _ { return block_count }
-      return marks[number].block_count
+      arena.roll_back(marks[number].mark) catch _ { return }
+      blocks = copy marks[number].blocks
     }
     :drop_mark(number) => arena.drop_mark(marks[number].mark) catch _ {}
-  }
+    :trim(newer_count, size) => {
+      before = (arena.report(), arena.gaps(), arena.peak())
+      trimmed = arena.trim(workloads.block_to_trim(blocks, newer_count), size) catch _ {
+        expect (arena.report(), arena.gaps(), arena.peak()) == before
+        return
+      }
 
-  block_count
+      blocks[blocks.size - 1] = trimmed
+    }
+  }
 }
 
-fn with_and_without_marks(seed: u64) -> List<Workload> {
-  [random_workload(seed), with_marks(random_workload(seed), seed)]
+fn plain_and_mixed_runs(seed: u64) -> List<Workload> {
+  runs = [random_workload(seed), with_marks(random_workload(seed), seed)]
+  runs.flat_map(run => [run, with_trims(run, seed)])
 }
 
 test "blocks are aligned and apart, and keep their bytes" (seed: u64) {
-  for workload in with_and_without_marks(seed) { expect_blocks_unharmed(workload) }
+  for workload in plain_and_mixed_runs(seed) { expect_blocks_unharmed(workload) }
 }
 
 fn expect_blocks_unharmed(workload: Workload) {
@@ -56,7 +64,7 @@ fn expect_blocks_unharmed(workload: Workload) {
   var blocks = List<Block>(), marks = List<Taken>()
   for step in workload.steps {
     :allocate(size, alignment) = step else {
-      blocks.truncate(manage(edit arena, edit marks, step, blocks.size))
+      manage(edit arena, edit marks, edit blocks, step)
       expect nothing_overlaps(arena, blocks, workload.region_size)
       for index, block in blocks { expect arena.bytes(block).all(byte => byte == index + 1) }
       continue
@@ -72,18 +80,19 @@ fn expect_blocks_unharmed(workload: Workload) {
 }
 
 test "the report adds up, the catalog stays bounded and a refusal changes nothing" (seed: u64) {
-  for workload in with_and_without_marks(seed) { expect_sound_reports(workload) }
+  for workload in plain_and_mixed_runs(seed) { expect_sound_reports(workload) }
 }
 
 fn expect_sound_reports(workload: Workload) {
-  var arena = Arena(workload.region_size, workload.options), marks = List<Taken>()
+  var arena = Arena(workload.region_size, workload.options)
+  var blocks = List<Block>(), marks = List<Taken>()
   for step in workload.steps {
     before = (arena.report(), arena.gaps())
     match step {
-      :allocate(size, alignment) => _ = arena.allocate(size, alignment) catch _ {
+      :allocate(size, alignment) => blocks.push(arena.allocate(size, alignment)) catch _ {
         expect (arena.report(), arena.gaps()) == before
       }
-      else => _ = manage(edit arena, edit marks, step, block_count: 0)
+      else => manage(edit arena, edit marks, edit blocks, step)
     }
 
     report = arena.report()
@@ -102,12 +111,16 @@ fn expect_sound_reports(workload: Workload) {
 
 // Returns the answer to each request, and the peak.
 fn answers_in(region_size: Size, workload: Workload) -> (List<Block?>, Size) {
-  var arena = Arena(region_size, workload.options), marks = List<Taken>(), answers = List<Block?>()
+  var arena = Arena(region_size, workload.options)
+  var blocks = List<Block>(), marks = List<Taken>(), answers = List<Block?>()
   for step in workload.steps {
     match step {
-      :allocate(size, alignment) =>
-        answers.push(some(arena.allocate(size, alignment)) catch _ { none })
-      else => _ = manage(edit arena, edit marks, step, block_count: 0)
+      :allocate(size, alignment) => {
+        answer = some(arena.allocate(size, alignment)) catch _ { none }
+        answers.push(answer)
+        if answer is some(block) { blocks.push(block) }
+      }
+      else => manage(edit arena, edit marks, edit blocks, step)
     }
   }
 
@@ -115,7 +128,10 @@ fn answers_in(region_size: Size, workload: Workload) -> (List<Block?>, Size) {
 }
 
 test "a region as large as the peak gives the same blocks, and a smaller one doesn't" (seed: u64) {
-  whole = with_marks(random_workload(seed), seed)
+  for workload in plain_and_mixed_runs(seed) { expect_peak_is_smallest_region(workload) }
+}
+
+fn expect_peak_is_smallest_region(whole: Workload) {
   workload = Workload { ..whole, steps: whole.steps.filter(step => step is not :release_all) }
   (answers, peak) = answers_in(workload.region_size, workload)
   expect answers_in(peak, workload) == (answers, peak)

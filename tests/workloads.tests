@@ -1,10 +1,18 @@
 // Arenas and runs of requests for the other tests to try.
 
-import gaparena { Options }
+import gaparena { Block, Options }
 import random
 
-// Marks are numbered from 0, in the order that they're taken.
-pub type Step = allocate(Int, Int) | release_all | mark | roll_back(Int) | drop_mark(Int)
+// Marks are numbered from 0, in the order that they're taken. A trim has how many of the caller's
+// blocks are newer than its own, and the size to keep.
+pub type Step =
+  | allocate(Int, Int)
+  | release_all
+  | mark
+  | roll_back(Int)
+  | drop_mark(Int)
+  | trim(Int, Int)
+
 pub data Workload { region_size: Int, options: Options, steps: List<Step> }
 
 // Sizes and alignments come at several scales, so that runs fill the catalog, mix small gaps with
@@ -65,6 +73,29 @@ pub fn with_marks(workload: Workload, seed: u64) -> Workload {
   }
 
   Workload { ..workload, steps }
+}
+
+// Mixes trims into a run. Most are of the newest block, and to about the last size that was asked
+// for or less.
+pub fn with_trims(workload: Workload, seed: u64) -> Workload {
+  var rng = random.new(seed +% 1), steps = List<Step>(), size = 0
+  rate = 1.0 / F64(rng.between(2, 6))
+  for step in workload.steps {
+    while rng.chance(rate) {
+      size = if rng.chance(0.2) { 0 } else { rng.between(0, size + 1) }
+      steps.push(:trim(Int(rng.chance(0.1)), size))
+    }
+
+    steps.push(step)
+    if step is :allocate(asked, _) { size = asked }
+  }
+
+  Workload { ..workload, steps }
+}
+
+// The block that a trim is for. If the caller has too few, it's a made-up one.
+pub fn block_to_trim(blocks: [Block], newer_count: Int) -> Block {
+  blocks.get(blocks.size - 1 - newer_count) else Block { offset: 0, size: 0 }
 }
 
 fn pick_recent(marks: [Int], edit rng: random.Rng) -> Int {
