@@ -69,9 +69,20 @@ fn roll_back_huge_gaps() {
   check(arena.peak() == 8 * gib + 1, "the peak can be past 4 GiB")
 }
 
+fn trim_huge_tails() {
+  var arena = Arena(9 * gib)
+  block = arena.allocate(9 * gib - 8)
+  kept = arena.trim(block, 4 * gib + 1)
+  tail = Gap { offset: 4 * gib + 9, size: 5 * gib - 9, cause: :padding }
+  check(kept.size == 4 * gib + 1 and arena.gaps() == [tail], "a huge tail becomes a gap")
+  check(arena.report().requested == kept.size, "a huge tail is no longer requested")
+  check(arena.peak() == 9 * gib, "a huge tail still counts toward the peak")
+}
+
 fn main() {
   place_blocks_past_4_gib()
   forget_huge_gaps()
   fill_huge_gaps()
   roll_back_huge_gaps()
+  trim_huge_tails()
 }

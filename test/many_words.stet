@@ -1,0 +1,57 @@
+// Reserves plenty for each of many words, and trims it, as a parser that reads a stream would.
+
+import gaparena { Arena, Block, GapBytes, Report }
+import random
+
+data Broken { rule: Text }
+
+fn check(holds: Bool, rule: Str) {
+  if not holds { fail Broken { rule } }
+}
+
+fn trim_equal_words() {
+  var arena = Arena(2_097_152)
+  for _ in 0..100_000 {
+    block = arena.allocate(256)
+    _ = arena.trim(block, 8)
+  }
+
+  expected = Report {
+    region_size: 2_097_152,
+    requested: 800_000,
+    remembered: GapBytes { padding: 0, chunk_ends: 3968 },
+    forgotten: GapBytes { padding: 0, chunk_ends: 47_616 },
+    bookkeeping: 1672,
+    untouched: 1_243_896,
+  }
+
+  check(arena.chunk_sizes().size == 209, "the words take 209 chunks")
+  check(arena.peak() == 853_504, "the peak counts the whole of the last block")
+  check(arena.report() == expected, "no tail is counted as requested or as padding")
+}
+
+// Each word fills all that it reserved with its own number, so it would spoil any that it overlaps.
+fn fill_with_words(edit arena: Arena) -> List<Block> {
+  var rng = random.new(1), words = List<Block>()
+  loop {
+    block = arena.allocate(16 << rng.below(5), 1 << rng.below(4)) catch _ { return words }
+    arena.bytes(block).fill(u8.wrap(words.size))
+    words.push(arena.trim(block, rng.between(0, 16)))
+  }
+}
+
+fn trim_until_full() {
+  var arena = Arena(64 << 20)
+  words = fill_with_words(edit arena)
+  for index, word in words {
+    check(arena.bytes(word).all(byte => byte == u8.wrap(index)), "words keep their bytes")
+  }
+
+  check(arena.report().requested == words.sum(word => word.size), "only what's kept is counted")
+  Console.print("{words.size.with_commas()} words\n{arena.report()}")
+}
+
+fn main() {
+  trim_equal_words()
+  trim_until_full()
+}
