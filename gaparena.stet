@@ -76,6 +76,9 @@ pub type Arena {
   claim @header_bytes == chunk_header_size * @chunk_starts.size
   claim @layout().is_sound()
   claim if @marks.snapshots.last() is some(newest) { @layout().grew_from(newest.layout) }
+  claim every snapshot in @marks.snapshots {
+    snapshot.layout.highest_end() <= max(@earlier_peak, @layout().highest_end())
+  }
   claim every method except [bytes] {
     if (old self).has_intact_headers() { @has_intact_headers() }
   }
@@ -235,6 +238,10 @@ fn Arena.place_in_new_chunk(edit self, size: Size, alignment: Alignment) -> Bloc
   prove every byte: Int {
     @layout().count_uses(byte)
       == (old self).layout().count_uses(byte) + Int(start <= byte < @frontier)
+  }
+
+  prove every i, chunk in @chunk_starts {
+    chunk + chunk_header_size < @chunk_start(i + 1) <= @frontier
   }
 
   prove (old self).layout().placing_in_new_chunk(size, alignment) == @layout() by {

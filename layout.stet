@@ -1,5 +1,6 @@
-// Where a block goes, as README.md describes it. `allocate` is proved to follow these definitions,
-// so its answers depend only on a Layout. None of this is compiled.
+// Where a block and a trimmed tail go, as README.md describes it. `allocate` and `trim` are proved
+// to follow these definitions, so a block's place depends only on a Layout. None of this is
+// compiled.
 
 part of gaparena
 
@@ -82,6 +83,23 @@ spec fn Layout.placing_in_new_chunk(self, size: RequestSize, alignment: Alignmen
     offset,
     :padding,
   ).with_block(offset, size)
+}
+
+// Cuts the newest block down to this size.
+pub spec fn Layout.trimming(self, size: Size) -> Layout {
+  newest = @blocks.last() else return self
+  end = newest.offset + newest.size
+
+  // No arena has a block that ends past its region, but this has to be defined for any Layout.
+  if size >= newest.size or end > @region_size { return self }
+
+  freed = if end == @cursor {
+    Layout { ..self, cursor: newest.offset + size }
+  } else {
+    @skipping(newest.offset + size, end, :padding)
+  }
+
+  Layout { ..freed, blocks: @blocks[..@blocks.size - 1] }.with_block(newest.offset, size)
 }
 
 spec fn Layout.skipping(self, from: Size, to: Size, cause: Cause) -> Layout {

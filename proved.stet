@@ -68,6 +68,31 @@ pub fn store_then_store_more(
   arena.bytes(block) == first
 }
 
+// A trimmed block keeps its bytes up to its new size, and no later block overlaps it.
+pub fn trim_then_store_more(
+  edit arena: Arena,
+  block: Block,
+  size: Int,
+  later: [(List<u8>, Alignment)],
+) {
+  proved require size >= 0 and arena.trim_refusal(block, size) is none
+  spec kept = Block { ..block, size }
+  spec count = (old arena).blocks().size
+
+  claim succeeds and arena.blocks().has(kept)
+  claim arena.bytes(kept) == (old arena).bytes(block)[..size]
+  claim every i in count..arena.blocks().size { not arena.blocks()[i].overlaps(kept) }
+  claim never panics
+
+  _ = arena.trim(block, size)
+  for (bytes, alignment) in later {
+    invariant arena.blocks().has(kept) and arena.bytes(kept) == (old arena).bytes(block)[..size]
+    invariant every i in count..arena.blocks().size { not arena.blocks()[i].overlaps(kept) }
+
+    _ = arena.store(bytes, alignment) catch _ { continue }
+  }
+}
+
 // A released arena gives the same blocks and refusals as a new one, for any run of requests.
 pub fn released_acts_as_new(
   edit released: Arena,
@@ -95,6 +120,7 @@ pub fn released_acts_as_new(
 pub type Call =
   | allocate(Request)
   | store(List<u8>, Alignment)
+  | trim(Block, RequestSize)
   | mark
   | roll_back(Mark)
   | drop_mark(Mark)
@@ -104,6 +130,7 @@ fn make_call(edit arena: Arena, call: Call) {
   match call {
     :allocate(request) => _ = block_or_none(edit arena, request)
     :store(bytes, alignment) => _ = arena.store(bytes, alignment) catch _ { return }
+    :trim(block, size) => _ = arena.trim(block, size) catch _ { return }
     :mark => _ = arena.mark()
     :roll_back(mark) => arena.roll_back(mark) catch _ {}
     :drop_mark(mark) => arena.drop_mark(mark) catch _ {}

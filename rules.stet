@@ -9,6 +9,7 @@ pub spec fn Arena.options(self) -> Options {
 }
 
 // Every block that has been returned, and not released or rolled back, from oldest to newest.
+// A trimmed block takes the place of the one that it was cut from.
 pub spec fn Arena.blocks(self) -> [Block] { @given.blocks }
 
 pub spec fn Arena.remembered_gaps(self) -> [Gap] { @catalog.contents().remembered }
@@ -119,7 +120,6 @@ spec fn Layout.grew_from(self, earlier: Layout) -> Bool {
     and earlier.blocks.is_prefix_of(@blocks)
     and earlier.chunk_starts.is_prefix_of(@chunk_starts)
     and @chunk_start(earlier.chunk_starts.size) == earlier.frontier
-    and earlier.highest_end() <= @highest_end()
 }
 
 spec fn Layout.highest_end(self) -> Int {
@@ -139,6 +139,18 @@ pub spec fn Arena.has_taken(self, mark: Mark) -> Bool { mark.serial < @marks.nex
 pub spec fn Arena.has_ended(self, mark: Mark) -> Bool { @has_taken(mark) and not @is_live(mark) }
 
 pub spec fn Mark.is_later_than(self, other: Mark) -> Bool { @serial > other.serial }
+
+// Whether a live mark was taken after the newest block was given.
+spec fn Arena.is_newest_block_marked(self) -> Bool {
+  any snapshot in @marks.snapshots { snapshot.layout.blocks.size == @blocks().size }
+}
+
+pub spec fn Arena.trim_refusal(self, block: Block, size: Int) -> RefusedTrim? {
+  if @blocks().last() != block { return :not_newest }
+  if size > block.size { return :larger_than_block }
+  if size < block.size and @is_newest_block_marked() { return :older_than_mark }
+  none
+}
 
 // While a mark is live, the arena has every block that it had at the mark.
 pub proof fn marked_blocks_are_kept(arena: Arena, mark: Mark) {

@@ -18,6 +18,22 @@ RefusedTrim is Shown {
 // Keeps the first bytes of the newest block, and gives back the rest. Use the block that this
 // returns in place of the old one. It clears no bytes, and a refusal changes nothing.
 pub fn Arena.trim(edit self, block: Block, size: RequestSize) -> Block fails RefusedTrim {
+  claim succeeds == ((old self).trim_refusal(block, size) is none)
+  claim if fails RefusedTrim(refusal) { (old self).trim_refusal(block, size) == refusal }
+  claim if fails or size == block.size { identical(self, old self) }
+  claim if succeeds { result.offset == block.offset and result.size == size }
+  claim if succeeds { @layout() == (old self).layout().trimming(result.size) }
+  claim if succeeds {
+    @blocks() == (old self).blocks()[..(old self).blocks().size - 1] + [result]
+  }
+
+  claim if succeeds { @bytes(result) == (old self).bytes(block)[..size] }
+  claim @forgot_only_smallest_since(old self)
+  claim @region == old @region and @peak() == (old self).peak()
+  claim identical(@marks, old @marks)
+  claim never allocates
+  claim never panics
+
   if @given.newest != block { fail :not_newest }
   if size > block.size { fail :larger_than_block }
   if size == block.size { return block }
