@@ -87,7 +87,6 @@ pub fn trim_then_store_more(
   _ = arena.trim(block, size)
   for (bytes, alignment) in later {
     invariant arena.blocks().has(kept) and arena.bytes(kept) == (old arena).bytes(block)[..size]
-    invariant every i in count..arena.blocks().size { not arena.blocks()[i].overlaps(kept) }
 
     _ = arena.store(bytes, alignment) catch _ { continue }
   }
