@@ -81,6 +81,46 @@ Marks nest to any depth. A mark ends when it's dropped, when an earlier one is d
 back to, or when everything is released. A mark from another arena is either refused, or taken for
 one of this arena's live marks.
 
+## Trimming
+
+If you don't know how long a word will be, reserve plenty, and then give back what you didn't use.
+
+```stet
+import local/gaparena { Arena }
+
+fn main() {
+  var arena = Arena(1 << 20)
+  room = arena.allocate(256)
+  var size = 0
+  for byte in "width = 640".bytes {
+    if not byte.is_letter() { break }
+    arena.bytes(room)[size] = byte
+    size += 1
+  }
+
+  word = arena.trim(room, size)  // Use this in place of room from now on.
+  next = arena.store("if")
+  Console.print("\"{arena.bytes(word).utf8_lossy()}\" is followed by a block at {next.offset}.")
+}
+```
+```text
+"width" is followed by a block at 13.
+```
+
+Only the newest block can be trimmed, which is the last that you were given and haven't released or
+rolled back, even an empty one. The trimmed block has the same offset, and is then the newest.
+
+The bytes that you give back are the tail. If the block ended where the open chunk's free space
+begins, the tail rejoins that space. Otherwise it becomes a gap, which counts as padding. A trim
+clears no bytes, changes no chunk's size and doesn't lower the peak.
+
+A refused trim changes nothing, and fails with the first `RefusedTrim` that applies:
+- `:not_newest`. The block isn't the newest, or the arena has none.
+- `:larger_than_block`. The size is more than the block's.
+- `:older_than_mark`. The size is less than the block's, and a mark that was taken after the block
+  is still live. A rollback has to bring that block back whole, with its bytes. So trim before you
+  take the mark, or after you drop it.
+
 ## Calls
 
 | Call | What it does |
@@ -88,12 +128,13 @@ one of this arena's live marks.
 | `Arena(region_size, options)` | Makes an arena, whose region never grows. The options default to `Options { chunk_size: 4096, max_gaps: 16 }`, and `max_gaps` can be 0 to 255. |
 | `allocate(size, alignment)` | Returns a `Block { offset, size }`, or fails with `OutOfSpace`. The alignment is a power of two, and 1 by default. |
 | `store(bytes, alignment)` | Allocates a block, and copies bytes or text into it. |
+| `trim(block, size)` | Keeps the first `size` bytes of the newest block and returns the shorter block, or fails with `RefusedTrim`. |
 | `bytes(block)` | Returns the block's bytes, to read or to change in place. |
 | `release_all()` | Releases every block, and ends every mark. It doesn't clear any bytes. |
 | `mark()` | Notes the arena as it is now, and returns a `Mark`. It's never refused. |
 | `roll_back(mark)` | Releases every block given since, and ends every later mark, or fails with `EndedMark`. The mark stays live. |
 | `drop_mark(mark)` | Ends the mark and every later one, or fails with `EndedMark`. The blocks stay. |
-| `peak()` | Returns the highest end of any block given since the last release, rolled back or not. That's the smallest region that would have given the same blocks. |
+| `peak()` | Returns the highest end of any block given since the last release, even one that was then trimmed or rolled back. That's the smallest region that would have given the same blocks. |
 | `report()` | Says where each byte of the region went. Print it, or read its fields. |
 | `gaps()`, `chunk_sizes()` | List the remembered gaps and the chunks. |
 
@@ -101,7 +142,7 @@ Alignment is measured from the start of the region. If you pass a block's bytes 
 Rust, their address in memory may be less aligned than their offset.
 
 A block is only an offset and a size, so use it only with its own arena, and not after it's
-released or rolled back. A stale block can reach another's bytes.
+released, rolled back or replaced by a trim. A stale block can reach another's bytes.
 
 ## Where a block goes
 
@@ -134,10 +175,10 @@ same with a thousand blocks and with ten million. To repeat the times:
 
 | Remembered gaps | Taking and dropping a mark | Rolling back | Memory for each live mark |
 |-|-|-|-|
-| 0 | 5 ns | 7 ns | 80 bytes |
-| 4 | 10 ns | 17 ns | 148 bytes |
-| 16 | 35 ns | 55 ns | 352 bytes |
-| 255 | 800 ns | 850 ns | 4,415 bytes |
+| 0 | 7 ns | 7 ns | 104 bytes |
+| 4 | 10 ns | 17 ns | 172 bytes |
+| 16 | 35 ns | 55 ns | 376 bytes |
+| 255 | 800 ns | 850 ns | 4,439 bytes |
 
 A rollback also resets each slot of the catalog, so a large one costs a little even when it's empty.
 The memory is on the heap beside the region. It's kept for later marks until the arena is dropped,
@@ -147,15 +188,16 @@ attempts took no more memory than a thousand.
 ## What's proved
 
 These hold for every region size, every choice of options and every run of calls, so long as memory
-doesn't run out. The claims are in gaparena.stet and marks.stet, in terms that rules.stet and
-layout.stet define, and those about several calls are in proved.stet.
+doesn't run out. The claims are in gaparena.stet, marks.stet and trim.stet, in terms that rules.stet
+and layout.stet define, and those about several calls are in proved.stet.
 
 - **Size and alignment.** A block has the size that was asked for, and its offset is a multiple of
   the alignment. `store` leaves the given bytes in it.
 - **No overlap.** A block lies inside the region. Each byte of a chunk is in exactly one block,
   header, remembered gap, forgotten gap or free part of the open chunk.
-- **Blocks last.** Until a block is released or rolled back, `bytes` accepts it, and its bytes
-  aren't changed by `allocate`, by `store`, by the calls for marks or by a write to another block.
+- **Blocks last.** Until a block is released, rolled back or replaced by a trim, `bytes` accepts it,
+  and its bytes aren't changed by `allocate`, by `store`, by `trim`, by the calls for marks or by a
+  write to another block.
 - **Tightest gap first.** If a remembered gap can hold a block that isn't empty, the block goes into
   the smallest that can. All four steps of "Where a block goes" are followed exactly.
 - **A bounded catalog.** It never holds more than `max_gaps`. A gap is only forgotten when the
@@ -173,19 +215,26 @@ layout.stet define, and those about several calls are in proved.stet.
   changes. A block from before the mark is still there, and no later block overlaps it.
 - **Ended marks.** An ended mark is refused from then on, and that changes nothing. All of these
   rules hold whatever mark is passed, even another arena's.
+- **Trimming.** A trimmed block has the same offset and the size that was asked for. It keeps its
+  bytes up to that size, and no later block overlaps them. No byte of the region changes, and the
+  tail goes just where "Trimming" says.
+- **Refused trims.** A trim is refused exactly when "Trimming" says, and for the reason that it
+  gives. A refusal changes nothing, and nor does a trim to the same size.
 - **The peak.** It's 0 in a new or released arena. A block that ends past it raises it to that end,
   and nothing else changes it.
 - **No panics or endless loops.** Every call ends, and none panics except on the mistakes below, or
   on one arena's 2^63rd mark, which would take centuries to reach.
 
-The compiler also checks that `allocate`, `store`, `roll_back` and `drop_mark` don't use the heap.
+The compiler also checks that `allocate`, `store`, `trim`, `roll_back` and `drop_mark` don't use the
+heap.
 
 ### Where the proofs stop
 
-They cover the blocks that this arena has returned, until they're released or rolled back. A write
-through a stale or made-up block can change another block's bytes or a header, and `bytes` can't
-tell. It can't change where later blocks go or what a rollback restores, but `chunk_sizes` is only
-proved right while the headers are intact.
+They cover the blocks that this arena has returned, until they're released, rolled back or replaced
+by a trim. A write through a stale or made-up block can change another block's bytes or a header,
+and `bytes` can't tell. It can't change where later blocks go or what a rollback restores, but
+`chunk_sizes` is only proved right while the headers are intact. A stale block with the same offset
+and size as the newest is taken for it, so `trim` would cut the newest.
 
 `stet add` still counts two guards, three loops and one `panic`, and says that the claims may rule
 them out. The `panic` is the last mistake below. The rest are covered by the package's
@@ -196,8 +245,8 @@ the guard on the count of marks.
 
 These mistakes of a caller panic, as tests/mistakes.tests shows:
 - An alignment that isn't a power of two.
-- A negative size.
-- A region size or a chunk size over 2^56. A request that large is only refused.
+- A negative size, in a request or a trim.
+- A region size or a chunk size over 2^56. A request or a trim that large is only refused.
 - Passing `bytes` a block that lies beyond the chunks.
 - Calling `chunk_sizes` after a header was overwritten with a size that no chunk there could have.
 
@@ -207,11 +256,11 @@ These mistakes of a caller panic, as tests/mistakes.tests shows:
 - A report's `remembered.total()` and `forgotten.total()`.
 - That the peak is the smallest region that would have given the same blocks.
 - That more attempts take no more memory. A mark's time is only measured.
-- How a refusal, an ended mark and a report are printed.
+- How a refused request or trim, an ended mark and a report are printed.
 - The demo.
 
 The proved rules are tested too. Random runs are compared with a plain arena (tests/plain.tests),
 with small chunks and with the default ones, and checked for harm (tests/rules.tests), with marks
-and without. test/long_script.stet fills 128 MiB with seven million blocks, test/huge_region.stet
-uses blocks and gaps past 4 GiB, and test/many_marks.stet makes a million attempts and nests 100,000
-marks.
+and trims and without. test/long_script.stet fills 128 MiB with seven million blocks,
+test/huge_region.stet uses blocks and gaps past 4 GiB, test/many_marks.stet makes a million attempts
+and nests 100,000 marks, and test/many_words.stet trims seven million words.
