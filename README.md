@@ -199,27 +199,29 @@ and layout.stet define, and those about several calls are in proved.stet.
   and its bytes aren't changed by `allocate`, by `store`, by `trim`, by the calls for marks or by a
   write to another block.
 - **Tightest gap first.** If a remembered gap can hold a block that isn't empty, the block goes into
-  the smallest that can. All four steps of "Where a block goes" are followed exactly.
+  the smallest that can. All four steps of [Where a block goes](#where-a-block-goes) are followed
+  exactly.
 - **A bounded catalog.** It never holds more than `max_gaps`. A gap is only forgotten when the
   catalog is full, and it's no larger than any that's kept.
-- **Refusals.** A request is refused exactly when it isn't empty and fits no remembered gap, the
-  open chunk or a new chunk. A refusal names that request, and changes nothing.
+- **Refusals.** A request succeeds if it's empty, or fits a remembered gap, the open chunk or a new
+  chunk. Any other is refused, even if the report shows enough untouched bytes in all. A refusal
+  names the request, and changes nothing.
 - **The report.** Its figures are the totals of the blocks, gaps and headers, and with the untouched
   space they add up to the region's size.
 - **Releasing.** A released arena gives the same blocks, refusals and report as a new one, but
   its old bytes are still there.
 - **Taking and dropping marks.** Neither changes anything but which marks are live. A live mark is
-  always accepted, and marks end just when "Backtracking" says.
+  always accepted, and marks end exactly when [Backtracking](#backtracking) says.
 - **Rolling back.** Whatever calls came between, the arena then gives the same blocks, refusals,
   gaps, chunks and report as if nothing had been asked for since the mark. No byte of the region
   changes. A block from before the mark is still there, and no later block overlaps it.
-- **Ended marks.** An ended mark is refused from then on, and that changes nothing. All of these
-  rules hold whatever mark is passed, even another arena's.
+- **Ended marks.** Once a mark has ended, its own arena always refuses it, and that changes nothing.
 - **Trimming.** A trimmed block has the same offset and the size that was asked for. It keeps its
   bytes up to that size, and no later block overlaps them. No byte of the region changes, and the
-  tail goes just where "Trimming" says.
-- **Refused trims.** A trim is refused exactly when "Trimming" says, and for the reason that it
-  gives. A refusal changes nothing, and nor does a trim to the same size.
+  tail goes exactly where [Trimming](#trimming) says.
+- **Refused trims.** A trim is refused exactly when one of the three reasons in
+  [Trimming](#trimming) applies, and the error is the first that does. A refusal changes nothing,
+  and nor does a trim to the same size.
 - **The peak.** It's 0 in a new or released arena. A block that ends past it raises it to that end,
   and nothing else changes it.
 - **No panics or endless loops.** Every call ends, and none panics except on the mistakes below, or
@@ -230,22 +232,25 @@ heap.
 
 ### Where the proofs stop
 
-They cover the blocks that this arena has returned, until they're released, rolled back or replaced
-by a trim. A write through a stale or made-up block can change another block's bytes or a header,
-and `bytes` can't tell. It can't change where later blocks go or what a rollback restores, but
-`chunk_sizes` is only proved right while the headers are intact. A stale block with the same offset
-and size as the newest is taken for it, so `trim` would cut the newest.
+The proofs don't say that an arena will catch the wrong block or the wrong mark.
 
-`stet add` still counts two guards, three loops and one `panic`, and says that the claims may rule
-them out. The `panic` is the last mistake below. The rest are covered by the package's
-`must only panic explicitly` and `must terminate` lines, which `stet prove` proves. They leave only
-the guard on the count of marks.
+- **A stale or made-up block.** A block is stale once it's released, rolled back or replaced by a
+  trim. A write through one can change another block's bytes, or change a header so that
+  `chunk_sizes` is wrong. It's proved not to change where later blocks go, or what a rollback
+  restores. If a stale block has the same offset and size as the newest, `trim` cuts the newest.
+- **Another arena's mark.** Even if it has ended there, it may be taken for one of this arena's live
+  marks. The rules above then hold as if you had passed that one, so a rollback can release blocks
+  that you're still using.
+
+`stet add` warns of one `panic`, two unproved guards and three loops that may not end. The `panic`
+is the last mistake below. `stet prove` shows that the loops end, and that no guard fails before the
+2^63rd mark.
 
 ## What's checked at run time
 
 These mistakes of a caller panic, as tests/mistakes.tests shows:
 - An alignment that isn't a power of two.
-- A negative size, in a request or a trim.
+- A negative size, for a region, a chunk, a request or a trim.
 - A region size or a chunk size over 2^56. A request or a trim that large is only refused.
 - Passing `bytes` a block that lies beyond the chunks.
 - Calling `chunk_sizes` after a header was overwritten with a size that no chunk there could have.
