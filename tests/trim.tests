@@ -60,6 +60,21 @@ test "a tail in a block's own chunk becomes a gap, and the chunk keeps its size"
   expect arena.peak() == 2008
 }
 
+// Reserves room for a word and trims it to 8 bytes, until the arena refuses.
+fn fill_with_words(edit arena: Arena, reserved: Size) -> List<Block> {
+  var words = List<Block>()
+  loop {
+    block = arena.allocate(reserved) catch _ { return words }
+    words.push(arena.trim(block, 8))
+  }
+}
+
+test "trimming saves space, however much was reserved" {
+  (reserved, word_count) = each((1016, 98_560), (1024, 65_472), (4096, 65_280))
+  var arena = Arena(1_048_576)
+  expect fill_with_words(edit arena, reserved).size == word_count
+}
+
 test "a full catalog forgets a small tail" {
   var arena = Arena(8192, Options { max_gaps: 1 })
   _ = ask(edit arena, 1, at: 8)
