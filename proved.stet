@@ -92,6 +92,23 @@ pub fn trim_then_store_more(
   }
 }
 
+// A block that fits no gap is cut from untouched space, and each trim gives its whole tail back to
+// that space. So reserving plenty wastes nothing, however large the reservation is.
+pub fn reserve_then_trim(edit arena: Arena, request: Request, sizes: [RequestSize]) -> Bool {
+  proved require not arena.has_gap_for(request.size, request.alignment)
+  claim result
+
+  var block = block_or_none(edit arena, request) else return true
+  for size in sizes {
+    untouched = arena.report().untouched
+    trimmed = arena.trim(block, size) catch _ { continue }
+    if arena.report().untouched - untouched != block.size - size { return false }
+    block = trimmed
+  }
+
+  true
+}
+
 // A released arena gives the same blocks and refusals as a new one, for any run of requests.
 pub fn released_acts_as_new(
   edit released: Arena,

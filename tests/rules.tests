@@ -109,6 +109,36 @@ fn expect_sound_reports(workload: Workload) {
   }
 }
 
+test "a trim gives back to untouched space what was cut from it, and makes no gap" (seed: u64) {
+  expect_tails_returned(with_trims(random_workload(seed), seed))
+  expect_tails_returned(with_trims(with_marks(random_workload(seed), seed), seed))
+}
+
+fn expect_tails_returned(workload: Workload) {
+  var arena = Arena(workload.region_size, workload.options)
+  var blocks = List<Block>(), marks = List<Taken>()
+
+  // Whether the latest block at each offset was cut from untouched space, and not from a gap.
+  var was_untouched = Map<Int, Bool>()
+  for step in workload.steps {
+    (before, gaps) = (arena.report(), arena.gaps())
+    if step is :allocate(size, alignment) {
+      block = arena.allocate(size, alignment) catch _ { continue }
+      blocks.push(block)
+      was_untouched[block.offset] = arena.report().untouched < before.untouched
+      continue
+    }
+
+    newest = blocks.last()
+    manage(edit arena, edit marks, edit blocks, step)
+    if step is :trim(_, _) and newest is some(whole) and was_untouched[whole.offset] {
+      tail = whole.size - blocks[blocks.size - 1].size
+      expect arena.report().untouched == before.untouched + tail
+      expect arena.gaps() == gaps and arena.report().forgotten == before.forgotten
+    }
+  }
+}
+
 // Returns the answer to each request, and the peak.
 fn answers_in(region_size: Size, workload: Workload) -> (List<Block?>, Size) {
   var arena = Arena(region_size, workload.options)
