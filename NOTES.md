@@ -32,6 +32,7 @@
 12. A mark from another arena may not be caught, but never leaves this one unsound.
 13. A trimmed block keeps its bytes up to its new size, and no later block overlaps them.
 14. A refused trim changes nothing.
+15. Trimming a block that has a chunk of its own adds exactly its tail to the untouched space.
 
 ## Other rules
 - Alignment is measured from the start of the region, and not from an address in memory.
@@ -47,8 +48,8 @@
   becomes the newest, like any other. A block that's trimmed to nothing keeps its offset.
 - A block never spans two chunks, so a request can be refused though the report shows enough
   untouched bytes in all.
-- A chunk of a block's own ends where the block did before any trim, and the last ordinary chunk is
-  cut short at the end of the region.
+- A chunk of a block's own ends where that block does, and the last ordinary chunk is cut short at
+  the end of the region.
 - With a `chunk_size` under 36, every block that fits no gap gets a chunk of its own, and so costs
   a header.
 - Untouched space is the rest of the open chunk, and everything after the last chunk.
@@ -64,9 +65,14 @@
   same offset and is then the newest. Trimming to the same size changes nothing, even under a mark.
 - A refused request doesn't change which block is the newest, and a new or released arena has none.
   After a rollback, the newest is the one that was at the mark.
-- If a trimmed block ended where the open chunk's free space begins, its tail rejoins that space.
-  Otherwise the tail is a new gap of padding, even if the block was in a chunk's end.
-- A trim clears no bytes and changes no chunk's size, and its tail no longer counts as requested.
+- Each trim of a block that was given a chunk of its own shrinks that chunk, and the next new chunk
+  starts at the tail. The chunk keeps its header and any padding, so it can be just a header. No gap
+  is made or forgotten, and the open chunk stays open.
+- If any other trimmed block ended where the open chunk's free space begins, its tail rejoins that
+  space. Otherwise the tail is a new gap of padding, even if the block was in a chunk's end, or in
+  the padding of another block's own chunk.
+- A trim clears no bytes, and rewrites only the header of a chunk that it shrinks. Its tail no longer
+  counts as requested.
 - Taking, dropping or rolling back to a mark takes no longer for there being more blocks or chunks.
   Memory beside the region grows with the most marks live at once, and not with the attempts.
 - Requests and trims use no heap, and a program that takes no marks pays no time for them.

@@ -110,9 +110,14 @@ fn main() {
 Only the newest block can be trimmed, which is the last that you were given and haven't released or
 rolled back, even an empty one. The trimmed block has the same offset, and is then the newest.
 
-The bytes that you give back are the tail. If the block ended where the open chunk's free space
-begins, the tail rejoins that space. Otherwise it becomes a gap, which counts as padding. A trim
-clears no bytes, changes no chunk's size and doesn't lower the peak.
+The bytes that you give back are the tail.
+- If the block was given a chunk of its own, that chunk shrinks to end where the trimmed block does.
+  The tail is untouched space again, and the next new chunk starts there. The chunk keeps its 8-byte
+  header and any padding, even if the block is trimmed to nothing.
+- Or else, if the block ended where the open chunk's free space begins, the tail rejoins that space.
+- Or else it becomes a gap, which counts as padding.
+
+A trim clears no bytes, and doesn't lower the peak.
 
 A refused trim changes nothing, and fails with the first `RefusedTrim` that applies:
 - `:not_newest`. The block isn't the newest, or the arena has none.
@@ -175,10 +180,10 @@ same with a thousand blocks and with ten million. To repeat the times:
 
 | Remembered gaps | Taking and dropping a mark | Rolling back | Memory for each live mark |
 |-|-|-|-|
-| 0 | 7 ns | 7 ns | 104 bytes |
-| 4 | 10 ns | 17 ns | 172 bytes |
-| 16 | 35 ns | 55 ns | 376 bytes |
-| 255 | 800 ns | 850 ns | 4,439 bytes |
+| 0 | 7 ns | 7 ns | 112 bytes |
+| 4 | 10 ns | 17 ns | 180 bytes |
+| 16 | 35 ns | 55 ns | 384 bytes |
+| 255 | 800 ns | 850 ns | 4,447 bytes |
 
 A rollback also resets each slot of the catalog, so a large one costs a little even when it's empty.
 The memory is on the heap beside the region. It's kept for later marks until the arena is dropped,
@@ -217,8 +222,10 @@ and layout.stet define, and those about several calls are in proved.stet.
   changes. A block from before the mark is still there, and no later block overlaps it.
 - **Ended marks.** Once a mark has ended, its own arena always refuses it, and that changes nothing.
 - **Trimming.** A trimmed block has the same offset and the size that was asked for. It keeps its
-  bytes up to that size, and no later block overlaps them. No byte of the region changes, and the
-  tail goes exactly where [Trimming](#trimming) says.
+  bytes up to that size, and no later block overlaps them. The tail goes exactly where
+  [Trimming](#trimming) says, and no byte of the region changes but the header of a chunk that
+  shrinks. Trimming a block that has a chunk of its own, or any other that you've just been given
+  from outside a gap, adds exactly its tail to the untouched space.
 - **Refused trims.** A trim is refused exactly when one of the three reasons in
   [Trimming](#trimming) applies, and the error is the first that does. A refusal changes nothing,
   and nor does a trim to the same size.
@@ -252,7 +259,7 @@ These mistakes of a caller panic, as tests/mistakes.tests shows:
 - An alignment that isn't a power of two.
 - A negative size, for a region, a chunk, a request or a trim.
 - A region size or a chunk size over 2^56. A request or a trim that large is only refused.
-- Passing `bytes` a block that lies beyond the chunks.
+- Passing `bytes` a block that lies beyond the chunks, as a stale one may after a trim.
 - Calling `chunk_sizes` after a header was overwritten with a size that no chunk there could have.
 
 ## What's only tested
@@ -268,4 +275,5 @@ The proved rules are tested too. Random runs are compared with a plain arena (te
 with small chunks and with the default ones, and checked for harm (tests/rules.tests), with marks
 and trims and without. test/long_script.stet fills 128 MiB with seven million blocks,
 test/huge_region.stet uses blocks and gaps past 4 GiB, test/many_marks.stet makes a million attempts
-and nests 100,000 marks, and test/many_words.stet trims seven million words.
+and nests 100,000 marks, and test/many_words.stet trims twelve million words, with small
+reservations and large ones.

@@ -96,16 +96,26 @@ pub type Arena {
 type GivenBlocks {
   total_size: Size = 0,
   newest: Block? = none,
+
+  // Where the newest block's chunk starts, if that block was given a chunk of its own. Its place
+  // doesn't show this, since a block that slipped into such a chunk's padding can end there too.
+  own_chunk_start: Size? = none,
   blocks: ProofOnly<List<Block>> = proof_only([]),
 }
   claim @total_size == @blocks.sum(block => block.size) and @newest == @blocks.last()
 
-inline fn GivenBlocks.add(edit self, offset: Size, size: Size) -> Block {
+inline fn GivenBlocks.add(
+  edit self,
+  offset: Size,
+  size: Size,
+  own_chunk_start: Size? = none,
+) -> Block {
   proved require @total_size + size <= max_size
 
   block = Block { offset, size }
   @total_size += size
   @newest = block
+  @own_chunk_start = own_chunk_start
   @blocks = proof_only(@blocks + [block])
   block
 }
@@ -219,7 +229,8 @@ fn Arena.place_in_new_chunk(edit self, size: Size, alignment: Alignment) -> Bloc
   end = offset + size
   if end > @region.size { fail OutOfSpace { size, alignment } }
 
-  if needs_own_chunk(end - start, @chunk_size) {
+  is_own_chunk = needs_own_chunk(end - start, @chunk_size)
+  if is_own_chunk {
     @frontier = end
   } else {
     @catalog.remember(Gap { offset: @cursor, size: @limit - @cursor, cause: :chunk_end })
@@ -232,7 +243,7 @@ fn Arena.place_in_new_chunk(edit self, size: Size, alignment: Alignment) -> Bloc
   @region.store_le64(start, u64(@frontier - start))
   @header_bytes += chunk_header_size
   @chunk_starts = proof_only(@chunk_starts + [start])
-  block = @given.add(offset, size)
+  block = @given.add(offset, size, own_chunk_start: if is_own_chunk { start } else { none })
 
   // One at a time, these are much quicker to prove.
   prove every byte: Int {
@@ -241,7 +252,7 @@ fn Arena.place_in_new_chunk(edit self, size: Size, alignment: Alignment) -> Bloc
   }
 
   prove every i, chunk in @chunk_starts {
-    chunk + chunk_header_size < @chunk_start(i + 1) <= @frontier
+    chunk + chunk_header_size <= @chunk_start(i + 1) <= @frontier
   }
 
   prove (old self).layout().placing_in_new_chunk(size, alignment) == @layout() by {
@@ -305,6 +316,7 @@ pub fn Arena.report(self) -> Report {
       + result.untouched
     == @region_size()
   claim result.region_size == @region_size() and result.untouched >= 0
+  claim result.untouched == @untouched()
   claim result.requested == @blocks().sum(block => block.size)
   claim is_total_of(result.remembered, @remembered_gaps())
   claim is_total_of(result.forgotten, @forgotten_gaps())
@@ -329,7 +341,7 @@ pub fn Arena.report(self) -> Report {
 // The highest end of any block given since the last release, even one that was then trimmed or
 // rolled back. That's the smallest region that would have given the same blocks.
 pub fn Arena.peak(self) -> Size {
-  // The last chunk is either the open one, or a block's own, which ends where that block did.
+  // The last chunk is either the open one, or a block's own, which ends where that block does.
   highest_end = if @limit == @frontier { @cursor } else { @frontier }
   max(@earlier_peak, highest_end)
 }
@@ -367,11 +379,11 @@ pub fn Arena.chunk_sizes(self) -> List<Size> {
   sizes
 }
 
-// Reads a header. Returns none unless it describes a chunk that has room for a block, and that ends
-// by the end of the last one.
+// Reads a header. Returns none unless it describes a chunk that has room for that header, and that
+// ends by the end of the last one.
 fn Arena.chunk_size_at(self, start: Int) -> Size? {
   size = try Size.of(try @region.le64(start))
-  if size > chunk_header_size and start <= @frontier - size { size } else { none }
+  if size >= chunk_header_size and start <= @frontier - size { size } else { none }
 }
 
 // Releases every block without visiting them, ends every mark, and keeps the region for reuse.

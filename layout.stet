@@ -14,6 +14,9 @@ pub spec type Layout {
   frontier: Size = 0,
   chunk_starts: List<Size> = [],
   blocks: List<Block> = [],
+
+  // Where the newest block's chunk starts, if that block was given a chunk of its own.
+  own_chunk_start: Size? = none,
 }
 
 pub spec fn Arena.layout(self) -> Layout {
@@ -26,6 +29,7 @@ pub spec fn Arena.layout(self) -> Layout {
     frontier: @frontier,
     chunk_starts: @chunk_starts,
     blocks: @given.blocks,
+    own_chunk_start: @given.own_chunk_start,
   }
 }
 
@@ -72,17 +76,20 @@ spec fn Layout.placing_in_new_chunk(self, size: RequestSize, alignment: Alignmen
   if end > @region_size { return none }
 
   limit = min(@frontier + @chunk_size, @region_size)
-  opened = if 4 * (end - @frontier) > @chunk_size {
+  is_own_chunk = 4 * (end - @frontier) > @chunk_size
+  opened = if is_own_chunk {
     Layout { ..self, frontier: end }
   } else {
     Layout { ..self, cursor: end, limit, frontier: limit }.skipping(@cursor, @limit, :chunk_end)
   }
 
-  Layout { ..opened, chunk_starts: @chunk_starts + [@frontier] }.skipping(
+  placed = Layout { ..opened, chunk_starts: @chunk_starts + [@frontier] }.skipping(
     @frontier + chunk_header_size,
     offset,
     :padding,
   ).with_block(offset, size)
+
+  Layout { ..placed, own_chunk_start: if is_own_chunk { @frontier } else { none } }
 }
 
 // Cuts the newest block down to this size.
@@ -93,13 +100,15 @@ pub spec fn Layout.trimming(self, size: Size) -> Layout {
   // No arena has a block that ends past its region, but this has to be defined for any Layout.
   if size >= newest.size or end > @region_size { return self }
 
-  freed = if end == @cursor {
+  freed = if @own_chunk_start is not none {
+    Layout { ..self, frontier: newest.offset + size }
+  } else if end == @cursor {
     Layout { ..self, cursor: newest.offset + size }
   } else {
     @skipping(newest.offset + size, end, :padding)
   }
 
-  Layout { ..freed, blocks: @blocks[..@blocks.size - 1] }.with_block(newest.offset, size)
+  Layout { ..freed, blocks: @blocks[..@blocks.size - 1] + [Block { ..newest, size }] }
 }
 
 spec fn Layout.skipping(self, from: Size, to: Size, cause: Cause) -> Layout {
@@ -108,5 +117,5 @@ spec fn Layout.skipping(self, from: Size, to: Size, cause: Cause) -> Layout {
 }
 
 spec fn Layout.with_block(self, offset: Size, size: Size) -> Layout {
-  Layout { ..self, blocks: @blocks + [Block { offset, size }] }
+  Layout { ..self, blocks: @blocks + [Block { offset, size }], own_chunk_start: none }
 }

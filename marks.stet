@@ -26,6 +26,7 @@ type Snapshot {
 }
   claim @cursor == @layout.cursor and @limit == @layout.limit and @frontier == @layout.frontier
   claim @catalog.contents == @layout.contents and @given.blocks == @layout.blocks
+  claim @given.own_chunk_start == @layout.own_chunk_start
   claim @header_bytes == chunk_header_size * @layout.chunk_starts.size
   claim @layout.is_sound()
 

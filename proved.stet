@@ -100,6 +100,8 @@ pub fn reserve_then_trim(edit arena: Arena, request: Request, sizes: [RequestSiz
 
   var block = block_or_none(edit arena, request) else return true
   for size in sizes {
+    invariant block.size == 0 or arena.is_newest_in_own_chunk() or arena.is_at_free_space(block)
+
     untouched = arena.report().untouched
     trimmed = arena.trim(block, size) catch _ { continue }
     if arena.report().untouched - untouched != block.size - size { return false }
@@ -169,6 +171,7 @@ pub fn rolled_back_acts_as_if_unasked(
   mark = arena.mark()
   for call in attempt {
     invariant arena.has_ended(mark) or arena.layout_at(mark) == unasked.layout()
+    invariant arena.has_intact_headers()
 
     make_call(edit arena, call)
   }

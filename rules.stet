@@ -16,6 +16,17 @@ pub spec fn Arena.remembered_gaps(self) -> [Gap] { @catalog.contents().remembere
 
 pub spec fn Arena.forgotten_gaps(self) -> [Gap] { @catalog.contents().forgotten }
 
+// The rest of the open chunk, and everything after the last chunk.
+pub spec fn Arena.untouched(self) -> Int { (@limit - @cursor) + (@region.size - @frontier) }
+
+// Whether the newest block was given a chunk of its own.
+pub spec fn Arena.is_newest_in_own_chunk(self) -> Bool { @layout().own_chunk_start is not none }
+
+// Whether a block ends where the open chunk's free space begins.
+pub spec fn Arena.is_at_free_space(self, block: Block) -> Bool {
+  block.offset + block.size == @cursor
+}
+
 pub spec fn is_total_of(bytes: GapBytes, listed: [Gap]) -> Bool {
   bytes.padding == gaps.total_size(listed, :padding)
     and bytes.chunk_ends == gaps.total_size(listed, :chunk_end)
@@ -104,15 +115,27 @@ spec fn Layout.is_sound(self) -> Bool {
   @cursor <= @limit <= @frontier <= @region_size
     and @chunk_start(0) == 0
     and (every i, start in @chunk_starts {
-      start + chunk_header_size < @chunk_start(i + 1) <= @frontier
+      start + chunk_header_size <= @chunk_start(i + 1) <= @frontier
     })
     and (every byte: Int { @count_uses(byte) == Int(0 <= byte < @frontier) })
     and (every block in @blocks { block.offset + block.size <= @frontier })
     and @frontier
       == @blocks.sum(block => block.size) + @contents.bytes() + header_bytes + (@limit - @cursor)
+    and if @own_chunk_start is some(start) { @ends_with_own_chunk(start) }
+}
+
+// Whether the last chunk starts here, isn't the open one, and ends with its only block, the newest.
+spec fn Layout.ends_with_own_chunk(self, start: Size) -> Bool {
+  newest = @blocks.last() else return false
+  @chunk_starts.last() == start
+    and @limit <= start
+    and start + chunk_header_size <= newest.offset
+    and newest.offset + newest.size == @frontier
+    and every i in 0..@blocks.size - 1 { @blocks[i].offset + @blocks[i].size <= start }
 }
 
 // Whether this has all of an earlier layout's blocks and chunks, and the same region and options.
+// A later block's own chunk is later too, so shrinking it leaves the earlier chunks as they were.
 spec fn Layout.grew_from(self, earlier: Layout) -> Bool {
   @region_size == earlier.region_size
     and @chunk_size == earlier.chunk_size
@@ -120,6 +143,10 @@ spec fn Layout.grew_from(self, earlier: Layout) -> Bool {
     and earlier.blocks.is_prefix_of(@blocks)
     and earlier.chunk_starts.is_prefix_of(@chunk_starts)
     and @chunk_start(earlier.chunk_starts.size) == earlier.frontier
+    and if @own_chunk_start is not none {
+      earlier.chunk_starts.size < @chunk_starts.size
+        or (earlier.own_chunk_start is not none and earlier.blocks.size == @blocks.size)
+    }
 }
 
 spec fn Layout.highest_end(self) -> Int {

@@ -28,8 +28,22 @@ pub fn Arena.trim(edit self, block: Block, size: RequestSize) -> Block fails Ref
   }
 
   claim if succeeds { @bytes(result) == (old self).bytes(block)[..size] }
-  claim @forgot_only_smallest_since(old self)
-  claim @region == old @region and @peak() == (old self).peak()
+  claim every i in 0..@blocks().size - 1 { @bytes(@blocks()[i]) == (old self).bytes(@blocks()[i]) }
+  claim if succeeds and (old self).is_newest_in_own_chunk() {
+    @untouched() == (old self).untouched() + (block.size - size)
+      and @remembered_gaps() == (old self).remembered_gaps()
+      and @forgotten_gaps() == (old self).forgotten_gaps()
+  }
+
+  claim if (old self).layout().own_chunk_start is some(start) {
+    every byte in 0..@region.size {
+      header_at(start).covers(byte) or @region[byte] == (old @region)[byte]
+    }
+  } else {
+    @region == old @region
+  }
+
+  claim @forgot_only_smallest_since(old self) and @peak() == (old self).peak()
   claim identical(@marks, old @marks)
   claim never allocates
   claim never panics
@@ -43,7 +57,15 @@ pub fn Arena.trim(edit self, block: Block, size: RequestSize) -> Block fails Ref
 
   @earlier_peak = @peak()
   tail = Gap { offset: block.offset + size, size: block.size - size, cause: :padding }
-  if block.offset + block.size == @cursor { @cursor = tail.offset } else { @catalog.remember(tail) }
+  if @given.own_chunk_start is some(start) {
+    @frontier = tail.offset
+    @region.store_le64(start, u64(@frontier - start))
+  } else if block.offset + block.size == @cursor {
+    @cursor = tail.offset
+  } else {
+    @catalog.remember(tail)
+  }
+
   @given.trim_newest(block, size)
 }
 

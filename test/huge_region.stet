@@ -69,12 +69,20 @@ fn roll_back_huge_gaps() {
   check(arena.peak() == 8 * gib + 1, "the peak can be past 4 GiB")
 }
 
-fn trim_huge_tails() {
+fn trim_in_huge_gap() {
+  var arena = skip_8_gib(2)
+  block = arena.allocate(7 * gib - 9)
+  _ = arena.trim(block, gib)
+  tail = Gap { offset: 2 * gib + 9, size: 6 * gib - 9, cause: :padding }
+  check(arena.gaps().last() == tail, "a huge tail becomes a gap")
+}
+
+fn shrink_huge_chunk() {
   var arena = Arena(9 * gib)
   block = arena.allocate(9 * gib - 8)
   kept = arena.trim(block, 4 * gib + 1)
-  tail = Gap { offset: 4 * gib + 9, size: 5 * gib - 9, cause: :padding }
-  check(kept.size == 4 * gib + 1 and arena.gaps() == [tail], "a huge tail becomes a gap")
+  check(kept.size == 4 * gib + 1 and arena.chunk_sizes() == [4 * gib + 9], "a huge chunk shrinks")
+  check(arena.report().untouched == 5 * gib - 9, "a huge tail is untouched again")
   check(arena.report().requested == kept.size, "a huge tail is no longer requested")
   check(arena.peak() == 9 * gib, "a huge tail still counts toward the peak")
 }
@@ -84,5 +92,6 @@ fn main() {
   forget_huge_gaps()
   fill_huge_gaps()
   roll_back_huge_gaps()
-  trim_huge_tails()
+  trim_in_huge_gap()
+  shrink_huge_chunk()
 }

@@ -31,27 +31,30 @@ fn trim_equal_words() {
 }
 
 // Each word fills all that it reserved with its own number, so it would spoil any that it overlaps.
-fn fill_with_words(edit arena: Arena) -> List<Block> {
+fn fill_with_words(edit arena: Arena, least_reserved: Int) -> List<Block> {
   var rng = random.new(1), words = List<Block>()
   loop {
-    block = arena.allocate(16 << rng.below(5), 1 << rng.below(4)) catch _ { return words }
+    reserved = least_reserved << rng.below(5)
+    block = arena.allocate(reserved, 1 << rng.below(4)) catch _ { return words }
     arena.bytes(block).fill(u8.wrap(words.size))
     words.push(arena.trim(block, rng.between(0, 16)))
   }
 }
 
-fn trim_until_full() {
+fn trim_until_full(least_reserved: Int) {
   var arena = Arena(64 << 20)
-  words = fill_with_words(edit arena)
+  words = fill_with_words(edit arena, least_reserved)
   for index, word in words {
     check(arena.bytes(word).all(byte => byte == u8.wrap(index)), "words keep their bytes")
   }
 
   check(arena.report().requested == words.sum(word => word.size), "only what's kept is counted")
+  check(words.size > (64 << 20) / 32, "a word takes under 32 bytes, however much it reserved")
   Console.print("{words.size.with_commas()} words\n{arena.report()}")
 }
 
 fn main() {
   trim_equal_words()
-  trim_until_full()
+  trim_until_full(least_reserved: 16)
+  trim_until_full(least_reserved: 256)  // Most of these get chunks of their own.
 }

@@ -67,6 +67,17 @@ test "a block panics once its chunk has been released" {
   })
 }
 
+test "a block panics once a trim has shrunk its chunk" {
+  expect not panics((edit arena) => read_reservation(edit arena, kept: 200))
+  expect panics((edit arena) => read_reservation(edit arena, kept: 199))
+}
+
+fn read_reservation(edit arena: Arena, kept: Int) {
+  block = arena.allocate(200)
+  trim_or_ignore(edit arena, block, kept)
+  _ = arena.bytes(block).size
+}
+
 test "a block panics once its chunk has been rolled back" {
   expect not panics((edit arena) => read_attempt(edit arena, is_rolled_back: false))
   expect panics((edit arena) => read_attempt(edit arena, is_rolled_back: true))
@@ -101,7 +112,7 @@ fn list_chunks_with_header(edit arena: Arena, header: u64) {
 }
 
 test "listing the chunks panics if a header was overwritten with an impossible size" {
-  header = each(0, 8, 129, 1024, 1 << 56, u64.max_value())
+  header = each(0, 7, 129, 1024, 1 << 56, u64.max_value())
   expect panics((edit arena) => list_chunks_with_header(edit arena, header))
   expect not panics((edit arena) => list_chunks_with_header(edit arena, 128))
 }

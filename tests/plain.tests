@@ -8,7 +8,8 @@ type PlainArena {
   options: Options,
   chunks: List<Size> = [],
   blocks: List<Block> = [],
-  remembered: List<Gap> = [],  // The newest is first.
+  own_chunks: Map<Int, Int> = Map(),  // From a block's position to that of its own chunk.
+  remembered: List<Gap> = [],         // The newest is first.
   forgotten: List<Gap> = [],
   free_from: Int = 0,
   free_to: Int = 0,
@@ -41,7 +42,9 @@ fn PlainArena.trim(edit self, block: Block, size: Int, marked_count: Int) -> gap
   if size < block.size and @blocks.size == marked_count { return :older_than_mark }
 
   end = block.offset + block.size
-  if end == @free_from {
+  if @own_chunks.get(@blocks.size - 1) is some(chunk) {
+    @chunks[chunk] -= block.size - size
+  } else if end == @free_from {
     @free_from = block.offset + size
   } else {
     @skip(block.offset + size, end, :padding)
@@ -67,6 +70,7 @@ fn PlainArena.place(edit self, size: Int, alignment: Int) -> Int? {
     end = (start + 8).round_up(alignment) + size
     if end > @region_size { return none }
     if 4 * (end - start) > @options.chunk_size {
+      @own_chunks[@blocks.size] = @chunks.size
       @chunks.push(end - start)
       @skip(start + 8, end - size, :padding)
       return end - size

@@ -50,14 +50,76 @@ test "a tail in a gap becomes a gap" {
   _ = ask(edit arena, 20, at: 19)
 }
 
-test "a tail in a block's own chunk becomes a gap, and the chunk keeps its size" {
+test "a block's own chunk shrinks with each trim, and the next chunk starts at its end" {
   var arena = Arena(8192)
   block = ask(edit arena, 2000, at: 8)
-  _ = arena.trim(block, 1500)
-  expect arena.chunk_sizes() == [2008] and arena.gaps() == [padding(500, at: 1508)]
-  expect arena.report() == report_of(1500, untouched: 6184, remembered: 500)
-  _ = ask(edit arena, 400, at: 1512, alignment: 8)
-  expect arena.peak() == 2008
+  arena.bytes(block)[..5].copy_from("width")
+  shorter = arena.trim(block, 1500)
+  expect arena.chunk_sizes() == [1508] and arena.gaps().is_empty()
+  expect arena.report() == report_of(1500, untouched: 6684)
+
+  shortest = arena.trim(shorter, 1000)
+  _ = ask(edit arena, 400, at: 1016, alignment: 8)
+  expect arena.chunk_sizes() == [1008, 4096] and arena.peak() == 2008
+  expect arena.bytes(shortest).starts_with("width")
+}
+
+test "the open chunk stays open when a block's own chunk shrinks" {
+  var arena = Arena(8192)
+  _ = ask(edit arena, 3, at: 8)
+  block = ask(edit arena, 4088, at: 4104)
+  _ = arena.trim(block, 5)
+  expect arena.chunk_sizes() == [4096, 13]
+  for (size, at) in [(2, 11), (4083, 13), (2000, 4117)] { _ = ask(edit arena, size, at) }
+
+  expect arena.chunk_sizes() == [4096, 13, 2008]
+  expect arena.report() == Report { ..report_of(6093, untouched: 2075), bookkeeping: 24 }
+}
+
+test "a block's own chunk can shrink to just its header" {
+  var arena = Arena(8192)
+  block = ask(edit arena, 2000, at: 8)
+  expect arena.trim(block, 0) == Block { offset: 8, size: 0 }
+  expect arena.chunk_sizes() == [8] and arena.report() == report_of(0, untouched: 8184)
+  _ = ask(edit arena, 1, at: 16)
+  expect arena.chunk_sizes() == [8, 4096]
+}
+
+test "a block in the padding of another's own chunk doesn't shrink it, even from its end" {
+  var arena = Arena(8192)
+  owner = ask(edit arena, 2000, at: 64, alignment: 64)
+  _ = arena.trim(owner, 0)
+  expect arena.chunk_sizes() == [64] and arena.gaps() == [padding(56, at: 8)]
+
+  block = ask(edit arena, 56, at: 8)
+  _ = arena.trim(block, 6)
+  expect arena.chunk_sizes() == [64] and arena.gaps() == [padding(50, at: 14)]
+  expect arena.report() == report_of(6, untouched: 8128, remembered: 50)
+}
+
+test "a block's own chunk can shrink after a rollback, once the mark has ended" {
+  var arena = Arena(8192)
+  first = ask(edit arena, 2000, at: 8)
+  mark = arena.mark()
+  expect arena.trim(first, 5) fails :older_than_mark
+  second = ask(edit arena, 3000, at: 2016)
+  _ = arena.trim(second, 10)
+  expect arena.chunk_sizes() == [2008, 18]
+  arena.roll_back(mark)
+  expect arena.chunk_sizes() == [2008]
+
+  arena.drop_mark(mark)
+  _ = arena.trim(first, 5)
+  expect arena.chunk_sizes() == [13] and arena.peak() == 5016
+  _ = ask(edit arena, 1, at: 21)
+}
+
+test "shrinking a block's own chunk doesn't clear the tail" {
+  var arena = Arena(8192)
+  block = arena.store("a".repeat(2000))
+  _ = arena.trim(block, 5)
+  next = ask(edit arena, 1987, at: 21)
+  expect arena.bytes(next) == "a".repeat(1987)
 }
 
 // Reserves room for a word and trims it to 8 bytes, until the arena refuses.
@@ -73,6 +135,17 @@ test "trimming saves space, however much was reserved" {
   (reserved, word_count) = each((1016, 98_560), (1024, 65_472), (4096, 65_280))
   var arena = Arena(1_048_576)
   expect fill_with_words(edit arena, reserved).size == word_count
+}
+
+test "each large reservation costs only a header and what's kept" {
+  var arena = Arena(1_048_576)
+  words = fill_with_words(edit arena, 1024)
+  expect words == List.filled_by(65_472, i => Block { offset: 8 + 16 * i, size: 8 })
+  expect arena.chunk_sizes() == List.filled(65_472, 16) and arena.peak() == 1_048_568
+  expect arena.report() == Report {
+    ..report_of(523_776, untouched: 1024, region_size: 1_048_576),
+    bookkeeping: 523_776,
+  }
 }
 
 test "a full catalog forgets a small tail" {
