@@ -32,6 +32,11 @@ pub spec fn with_gap(gaps: [Gap], gap: Gap) -> [Gap] {
     count_covering(result, byte) == count_covering(gaps, byte) + Int(gap.covers(byte))
   }
 
+  // Without this, a user's release can't find the proof that remembering a gap loses no byte.
+  claim every cause: Cause {
+    total_size(result, cause) == total_size(gaps, cause) + total_size([gap], cause)
+  }
+
   at = count_under(gaps, gap.size)
   gaps[..at] + [gap] + gaps[at..]
 }
