@@ -17,6 +17,13 @@ import local/gaparena { Arena }
 
 fn main() {
   var arena = Arena(8192)
+  mark = arena.mark()
+  stored = arena.store("x")
+  arena.roll_back(mark)
+  arena.drop_mark(mark)
+  Console.print("x was at {stored.offset}, and {arena.report().untouched} are untouched")
+  arena.roll_back(mark) catch refusal { Console.print("{refusal}") }
+
   room = arena.allocate(2000)
   word = arena.trim(room, 5)
   Console.print("{word.size} bytes at {word.offset}, and {arena.report().untouched} untouched")
@@ -28,5 +35,7 @@ END
 STET_CACHE="$scratch/cache" stet release -o out/parser
 out/parser > printed
 diff - printed <<'END'
+x was at 8, and 8192 are untouched
+the mark has ended
 5 bytes at 8, and 8179 untouched
 END
