@@ -156,6 +156,16 @@ fn make_call(edit arena: Arena, call: Call) {
   }
 }
 
+// A program that must not panic can do all that changes an arena, in any order, and see the result.
+pub fn make_calls_without_panics(edit arena: Arena, calls: [Call]) {
+  claim never panics
+
+  for call in calls {
+    make_call(edit arena, call)
+    _ = (arena.report(), arena.gaps(), arena.peak())
+  }
+}
+
 // After a rollback, an arena gives the same blocks, refusals, gaps, chunks and report as one that
 // was asked for nothing since the mark, whatever the attempt did.
 pub fn rolled_back_acts_as_if_unasked(
