@@ -28,7 +28,8 @@
    asked for nothing since the mark.
 10. A block that I got before the mark survives the rollback with its bytes, and no later block
     overlaps it.
-11. An ended mark is always refused, and never costs me a block.
+11. An ended mark is always refused by its own arena, however it was taken, and never costs me a
+    block.
 12. A mark from another arena may not be caught, but never leaves this one unsound.
 13. A trimmed block keeps its bytes up to its new size, and no later block overlaps them.
 14. A refused trim changes nothing.
@@ -54,8 +55,12 @@
   a header.
 - Untouched space is the rest of the open chunk, and everything after the last chunk.
 - A release starts the report's figures again from zero.
-- Taking a mark is never refused, takes no bytes of the region, and changes no report and no block's
-  place. Marks nest to any depth.
+- Taking a mark takes no bytes of the region, and changes no report and no block's place. Marks nest
+  to any depth.
+- An arena gives 2^63 - 1 marks in its life, and a release doesn't start that count again. After
+  them `mark` panics, and `try_mark` is refused and changes nothing. The two give the same marks.
+- A program that must not panic can be released if it takes its marks with `try_mark`, even on a
+  machine that has never proved this package.
 - A rollback releases every block given since its mark, and neither undoes writes nor clears bytes.
   The mark stays live, and every later one ends.
 - Dropping a mark ends it and every later one, and changes nothing else. A release ends them all.

@@ -81,6 +81,33 @@ Marks nest to any depth. A mark ends when it's dropped, when an earlier one is d
 back to, or when everything is released. A mark from another arena is either refused, or taken for
 one of this arena's live marks.
 
+### In a program that must not panic
+
+`mark` panics on an arena's 2^63rd mark, so a release rejects it under `must not panic`. Call
+`try_mark` there, which fails with `OutOfMarks` instead. Its marks are like any others.
+
+```stet
+must not panic
+
+import local/gaparena { Arena }
+
+fn main() {
+  var arena = Arena(8192)
+  mark = arena.try_mark() catch refusal {
+    Log.line("can't backtrack: {refusal}")
+    return
+  }
+
+  _ = arena.store("x")
+  arena.roll_back(mark)
+  arena.drop_mark(mark)
+  Console.print("{arena.report().untouched} bytes are untouched.")
+}
+```
+```text
+8192 bytes are untouched.
+```
+
 ## Trimming
 
 If you don't know how long a word will be, reserve plenty, and then give back what you didn't use.
@@ -137,6 +164,7 @@ A refused trim changes nothing, and fails with the first `RefusedTrim` that appl
 | `bytes(block)` | Returns the block's bytes, to read or to change in place. |
 | `release_all()` | Releases every block, and ends every mark. It doesn't clear any bytes. |
 | `mark()` | Notes the arena as it is now, and returns a `Mark`. It's never refused. |
+| `try_mark()` | Does the same, but fails with `OutOfMarks` where `mark` would panic, which is once the arena has given 2^63 - 1 marks. |
 | `roll_back(mark)` | Releases every block given since, and ends every later mark, or fails with `EndedMark`. The mark stays live. |
 | `drop_mark(mark)` | Ends the mark and every later one, or fails with `EndedMark`. The blocks stay. |
 | `peak()` | Returns the highest end of any block given since the last release, even one that was then trimmed or rolled back. That's the smallest region that would have given the same blocks. |
@@ -187,7 +215,7 @@ same with a thousand blocks and with ten million. To repeat the times:
 
 A rollback also resets each slot of the catalog, so a large one costs a little even when it's empty.
 The memory is on the heap beside the region. It's kept for later marks until the arena is dropped,
-so `mark` only allocates when the live marks need more than they ever have. A hundred million
+so taking one only allocates when the live marks need more than they ever have. A hundred million
 attempts took no more memory than a thousand.
 
 ## What's proved
@@ -216,11 +244,13 @@ and layout.stet define, and those about several calls are in proved.stet.
 - **Releasing.** A released arena gives the same blocks, refusals and report as a new one, but
   its old bytes are still there.
 - **Taking and dropping marks.** Neither changes anything but which marks are live. A live mark is
-  always accepted, and marks end exactly when [Backtracking](#backtracking) says.
+  always accepted, and marks end exactly when [Backtracking](#backtracking) says. `try_mark` is only
+  refused once the arena has given 2^63 - 1 marks, and that changes nothing.
 - **Rolling back.** Whatever calls came between, the arena then gives the same blocks, refusals,
   gaps, chunks and report as if nothing had been asked for since the mark. No byte of the region
   changes. A block from before the mark is still there, and no later block overlaps it.
-- **Ended marks.** Once a mark has ended, its own arena always refuses it, and that changes nothing.
+- **Ended marks.** Once a mark has ended, its own arena always refuses it, however it was taken, and
+  that changes nothing.
 - **Trimming.** A trimmed block has the same offset and the size that was asked for. It keeps its
   bytes up to that size, and no later block overlaps them. The tail goes exactly where
   [Trimming](#trimming) says, and no byte of the region changes but the header of a chunk that
@@ -232,7 +262,7 @@ and layout.stet define, and those about several calls are in proved.stet.
 - **The peak.** It's 0 in a new or released arena. A block that ends past it raises it to that end,
   and nothing else changes it.
 - **No panics or endless loops.** Every call ends, and none panics except on the mistakes below, or
-  on one arena's 2^63rd mark, which would take centuries to reach.
+  when `mark` is asked for an arena's 2^63rd, which would take centuries to reach.
 
 The compiler also checks that `allocate`, `store`, `trim`, `roll_back` and `drop_mark` don't use the
 heap.
@@ -268,7 +298,8 @@ These mistakes of a caller panic, as tests/mistakes.tests shows:
 - A report's `remembered.total()` and `forgotten.total()`.
 - That the peak is the smallest region that would have given the same blocks.
 - That more attempts take no more memory. A mark's time is only measured.
-- How a refused request or trim, an ended mark and a report are printed.
+- How a refused request, trim or mark, an ended mark and a report are printed.
+- That a program that adds the package and must not panic can be released (test/no_panics.sh).
 - The demo.
 
 The proved rules are tested too. Random runs are compared with a plain arena (tests/plain.tests),

@@ -90,6 +90,7 @@ pub type Arena {
       if (old self).has_ended(mark) { @has_ended(mark) }
     }
   }
+  claim every method except [bytes, mark, try_mark] { @marks_taken() == (old self).marks_taken() }
 
 // The blocks that have been returned and not released since. Only their total size and the newest
 // of them are stored.
@@ -134,7 +135,7 @@ pub fn Arena.new(region_size: Size, options: Options = Options {}) -> Arena {
   claim result.region_size() == region_size and result.options() == options
   claim result.layout() == new_layout(region_size, options)
   claim result.blocks() == [] and result.has_intact_headers() and result.peak() == 0
-  claim every mark: Mark { not result.is_live(mark) }
+  claim result.marks_taken() == 0 and every mark: Mark { not result.is_live(mark) }
 
   Arena {
     region: List.filled(region_size, u8(0)),

@@ -155,3 +155,19 @@ test "the report tells each kind of waste apart" {
 }
 
 expect "{OutOfSpace { size: 9, alignment: 4 }}" == "the arena has no room for 9 bytes aligned to 4"
+
+test "try_mark is refused once the serial numbers run out, and ended marks stay ended" {
+  var arena = small_arena()
+  first = arena.try_mark()
+  arena.drop_mark(first)
+  arena.marks.next_serial = Int.max_value() - 1
+  last = arena.try_mark()
+  _ = arena.store("x")
+  expect arena.try_mark() fails OutOfMarks {}
+  arena.roll_back(last)
+  expect arena.report().untouched == 1024
+
+  arena.release_all()
+  expect arena.try_mark() fails OutOfMarks {}
+  expect arena.roll_back(each(first, last)) fails EndedMark {}
+}

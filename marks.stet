@@ -13,6 +13,13 @@ EndedMark is Shown {
   fn text(self) -> Text { "the mark has ended" }
 }
 
+// The arena has given 2^63 - 1 marks, and so has no serial number left for another.
+pub data OutOfMarks {}
+
+OutOfMarks is Shown {
+  fn text(self) -> Text { "the arena has given all the marks that it can" }
+}
+
 // What a rollback restores. It stays in the arena, so another arena's mark can't bring its own.
 type Snapshot {
   serial: Int,
@@ -59,10 +66,12 @@ fn Marks.keep_oldest(edit self, count: Size) {
 }
 
 // Notes the arena as it is now. The mark is live until it's dropped, an earlier one is dropped or
-// rolled back to, or everything is released.
+// rolled back to, or everything is released. This panics on an arena's 2^63rd mark, so a program
+// that must not panic calls `try_mark`.
 pub fn Arena.mark(edit self) -> Mark {
   claim @layout_at(result) == @layout() and @has_taken(result) and not (old self).has_taken(result)
   claim identical(self, Arena { ..old self, marks: @marks })
+  claim @marks_taken() == (old self).marks_taken() + 1
   claim every other: Mark {
     other == result or @layout_at(other) == (old self).layout_at(other)
   }
@@ -86,6 +95,33 @@ pub fn Arena.mark(edit self) -> Mark {
   })
 
   mark
+}
+
+// Does what `mark` does, but fails where that would panic. A refusal changes nothing.
+pub fn Arena.try_mark(edit self) -> Mark fails OutOfMarks {
+  claim succeeds == ((old self).marks_taken() < Int.max_value())
+  claim @marks_taken() == (old self).marks_taken() + Int(succeeds)
+  claim identical(self, if succeeds { Arena { ..old self, marks: @marks } } else { old self })
+  claim if succeeds {
+    @layout_at(result) == @layout() and @has_taken(result) and not (old self).has_taken(result)
+  }
+
+  claim if succeeds {
+    every other: Mark {
+      other == result or @layout_at(other) == (old self).layout_at(other)
+    }
+  }
+
+  claim if succeeds {
+    every other: Mark {
+      if (old self).has_taken(other) { result.is_later_than(other) }
+    }
+  }
+
+  claim never panics
+
+  if @marks.next_serial == Int.max_value() { fail OutOfMarks {} }
+  @mark()
 }
 
 // Releases every block given since the mark, and ends every later mark. This one stays live. It

@@ -140,6 +140,7 @@ pub type Call =
   | store(List<u8>, Alignment)
   | trim(Block, RequestSize)
   | mark
+  | try_mark
   | roll_back(Mark)
   | drop_mark(Mark)
   | release_all
@@ -150,6 +151,7 @@ fn make_call(edit arena: Arena, call: Call) {
     :store(bytes, alignment) => _ = arena.store(bytes, alignment) catch _ { return }
     :trim(block, size) => _ = arena.trim(block, size) catch _ { return }
     :mark => _ = arena.mark()
+    :try_mark => _ = arena.try_mark() catch _ { return }
     :roll_back(mark) => arena.roll_back(mark) catch _ {}
     :drop_mark(mark) => arena.drop_mark(mark) catch _ {}
     :release_all => arena.release_all()
@@ -157,7 +159,9 @@ fn make_call(edit arena: Arena, call: Call) {
 }
 
 // A program that must not panic can do all that changes an arena, in any order, and see the result.
+// It only has to take its marks with `try_mark`.
 pub fn make_calls_without_panics(edit arena: Arena, calls: [Call]) {
+  proved require not calls.has(:mark)
   claim never panics
 
   for call in calls {

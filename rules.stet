@@ -161,6 +161,9 @@ pub spec fn Arena.layout_at(self, mark: Mark) -> Layout? {
 
 pub spec fn Arena.is_live(self, mark: Mark) -> Bool { @layout_at(mark) is not none }
 
+// How many marks the arena has ever given, whether or not they've ended.
+pub spec fn Arena.marks_taken(self) -> Int { @marks.next_serial }
+
 pub spec fn Arena.has_taken(self, mark: Mark) -> Bool { mark.serial < @marks.next_serial }
 
 pub spec fn Arena.has_ended(self, mark: Mark) -> Bool { @has_taken(mark) and not @is_live(mark) }

@@ -17,7 +17,7 @@ import local/gaparena { Arena }
 
 fn main() {
   var arena = Arena(8192)
-  mark = arena.mark()
+  mark = arena.try_mark()
   stored = arena.store("x")
   arena.roll_back(mark)
   arena.drop_mark(mark)

@@ -114,6 +114,20 @@ test "an ended mark is refused, even after a newer one is taken at its depth" {
   arena.roll_back(d)
 }
 
+test "an ended mark is refused, however it and the next at its depth were taken" {
+  var arena = Arena(8192)
+  ended = if each(true, false) { arena.try_mark() } else { arena.mark() }
+  expect arena.store("x").offset == 8
+  arena.roll_back(ended)
+  arena.drop_mark(ended)
+  expect arena.report() == report_of(0, untouched: 8192)
+  expect_ended(edit arena, ended)
+
+  live = if each(true, false) { arena.try_mark() } else { arena.mark() }
+  expect_ended(edit arena, ended)
+  arena.roll_back(live)
+}
+
 test "the peak is the smallest region that gives the same blocks" {
   region_size = each(1_048_576, 9104, 9103)
   var arena = Arena(region_size)
@@ -197,3 +211,4 @@ test "more attempts take no more memory, however their marks end" {
 }
 
 expect "{EndedMark {}}" == "the mark has ended"
+expect "{gaparena.OutOfMarks {}}" == "the arena has given all the marks that it can"

@@ -135,7 +135,7 @@ fn expect_agreement(workload: Workload) {
       }
       :mark => {
         copies[marks.size] = plain
-        marks.push(arena.mark())
+        marks.push(if marks.size % 2 == 0 { arena.mark() } else { arena.try_mark() })
       }
       :roll_back(number) => if copies.has(number) {
         arena.roll_back(marks[number])
