@@ -189,6 +189,19 @@ released, rolled back or replaced by a trim. A stale block can reach another's b
 All padding becomes a gap too. A full catalog forgets its smallest gap, whose bytes are then lost
 until the next release, or a rollback to before it was forgotten.
 
+## Limits
+
+- **A trimmed word seldom fills a gap,** since its reservation seldom fits one. Asking 10,000 times
+  for 3 bytes and then 16 aligned to 16 gives a peak of 192,464, but 306,032 if each word reserves
+  256 and is trimmed to 3. To fill the gaps, read the word into a buffer of your own or find its
+  length first, and then `store` it.
+- **Large aligned blocks need large chunks,** or each gets a chunk of its own, whose header pushes
+  it to the next multiple of its alignment. A region of 1,048,576 bytes holds only 128 blocks of
+  4,096 aligned to 4,096, so raise `chunk_size`: with 65,536, it holds 240.
+- **The whole region is taken when the arena is made,** and if there isn't the memory, the program
+  ends, with no failure to catch. So check a size that comes from input against a limit of your
+  own, and use `peak()` on real input to see how large a region you need.
+
 ## Speed
 
 These are for ten million requests on one core of a Xeon server, and the waste is a share of the
@@ -300,7 +313,7 @@ These mistakes of a caller panic, as tests/mistakes.tests shows:
 - That more attempts take no more memory. A mark's time is only measured.
 - How a refused request, trim or mark, an ended mark and a report are printed.
 - That a program that adds the package and must not panic can be released (test/no_panics.sh).
-- The demo.
+- The figures in [Limits](#limits), and the demo.
 
 The proved rules are tested too. Random runs are compared with a plain arena (tests/plain.tests),
 with small chunks and with the default ones, and checked for harm (tests/rules.tests), with marks

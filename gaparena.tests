@@ -55,6 +55,13 @@ test "a large block gets a chunk of its own, and the open chunk stays open" {
   expect arena.allocate(20).offset == 9
 }
 
+test "a region holds more large aligned blocks if its chunks are large" {
+  (chunk_size, block_count) = each((4096, 128), (65_536, 240))
+  var arena = Arena(1_048_576, Options { chunk_size })
+  for _ in 0..block_count { _ = arena.allocate(4096, 4096) }
+  expect arena.allocate(4096, 4096) fails OutOfSpace { .. }
+}
+
 test "a block is large if it needs over a quarter of a chunk, with the header and padding" {
   (size, alignment, chunk) = each((24, 1, 128), (25, 1, 33), (16, 16, 128), (17, 16, 33))
   var arena = small_arena()

@@ -148,6 +148,18 @@ test "each large reservation costs only a header and what's kept" {
   }
 }
 
+test "a word that's reserved and trimmed fills less padding than one of a known size" {
+  (reserved, peak) = each((3, 192_464), (256, 306_032))
+  var arena = Arena(1_048_576)
+  for _ in 0..10_000 {
+    block = arena.allocate(reserved)
+    _ = arena.trim(block, 3)
+    _ = arena.allocate(16, 16)
+  }
+
+  expect arena.peak() == peak
+}
+
 test "a full catalog forgets a small tail" {
   var arena = Arena(8192, Options { max_gaps: 1 })
   _ = ask(edit arena, 1, at: 8)
