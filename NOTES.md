@@ -1,15 +1,7 @@
 # Notes
 
 ## Open questions
-- **Can I trim a block that's older than a live mark?** Not to a smaller size, until that mark ends.
-  Rule 9 has a rollback make the block whole again, and by then a later block could have overwritten
-  its tail, which breaks rule 10. So that trim is refused, though the block is the newest.
-- **What counts as bookkeeping?** The 8-byte header at the start of each chunk. The catalog and
-  the marks live beside the region, so they're no part of the region's sum.
-- **Can the region grow?** No. The spec speaks of one region with a size, so chunks are cut from it
-  until it runs out.
-- **Which gap is the tightest?** The smallest that can hold the block at its alignment. Padding
-  inside the gap doesn't make it tighter, since that padding is still free afterward.
+None.
 
 ## Rules that must always hold
 1. My block has the size that I asked for or last trimmed it to, and the alignment that I asked for.
@@ -36,8 +28,13 @@
 15. Trimming a block that has a chunk of its own adds exactly its tail to the untouched space.
 
 ## Other rules
+- The region never grows. Chunks are cut from it until it runs out.
+- Bookkeeping is the 8-byte header at the start of each chunk. The catalog and the marks live beside
+  the region, so they're no part of the region's sum.
+- The tightest gap is the smallest that can hold the block at its alignment. Padding inside the gap
+  doesn't make it tighter, since that padding is still free afterward.
 - Alignment is measured from the start of the region, and not from an address in memory.
-- A block is a plain offset and size, so a stale one isn't always caught.
+- A block is a plain offset and size, so `bytes` and `trim` don't always catch a stale one.
 - The last chunk doesn't stretch to avoid a refusal. After one byte, `Arena(8192)` refuses 4,089
   more, though 8,183 in a row are untouched.
 - Among gaps of one size, the newest is used first, and is the first to be forgotten.
@@ -54,7 +51,7 @@
 - With a `chunk_size` under 36, every block that fits no gap gets a chunk of its own, and so costs
   a header.
 - Untouched space is the rest of the open chunk, and everything after the last chunk.
-- A release starts the report's figures again from zero.
+- A release starts the report's figures again from zero, and clears no bytes.
 - Taking a mark takes no bytes of the region, and changes no report and no block's place. Marks nest
   to any depth.
 - An arena gives 2^63 - 1 marks in its life, and a release doesn't start that count again. After
@@ -68,6 +65,8 @@
   trimmed or rolled back. It's no part of the report.
 - Only the newest block can be trimmed, to any size from 0 to its own. The trimmed block has the
   same offset and is then the newest. Trimming to the same size changes nothing, even under a mark.
+- A block that's older than a live mark can't be trimmed to a smaller size until that mark ends,
+  even if it's the newest. A rollback has to bring it back whole, with its bytes (rules 9 and 10).
 - A refused request doesn't change which block is the newest, and a new or released arena has none.
   After a rollback, the newest is the one that was at the mark.
 - Each trim of a block that was given a chunk of its own shrinks that chunk, and the next new chunk
@@ -76,8 +75,8 @@
 - If any other trimmed block ended where the open chunk's free space begins, its tail rejoins that
   space. Otherwise the tail is a new gap of padding, even if the block was in a chunk's end, or in
   the padding of another block's own chunk.
-- A trim clears no bytes, and rewrites only the header of a chunk that it shrinks. Its tail no longer
-  counts as requested.
+- A trim clears no bytes, and rewrites only the header of a chunk that it shrinks. Its tail no
+  longer counts as requested.
 - Taking, dropping or rolling back to a mark takes no longer for there being more blocks or chunks.
   Memory beside the region grows with the most marks live at once, and not with the attempts.
 - Requests and trims use no heap, and a program that takes no marks pays no time for them.

@@ -96,3 +96,9 @@ worst is first.
 13. **Should there be a release that clears?** Store "password", release everything and ask for 8
     bytes. The new block reads "password". A server that reuses an arena could show one caller's
     bytes to the next, if it doesn't fill each block.
+
+## 2027-01-08, the owner's answers
+
+- Questions 1 and 11 were bugs. A trim now shrinks a block's own chunk, and `try_mark` never panics.
+- For 8, 10 and 12 the behavior stays, and README.md gives each under Limits.
+- The others (2 to 7, 9 and 13) are settled as the package stands, and NOTES.md has their rules.
