@@ -1,19 +1,8 @@
 // Takes marks, rolls back to them and drops them, as a parser would.
 
-import gaparena { Arena, Block, EndedMark, Gap, GapBytes, Options, Report }
+import gaparena { Arena, Block, EndedMark, Options }
 import sim
-
-// The report of an arena with at most one chunk, and no waste but remembered padding.
-fn report_of(requested: Int, untouched: Int, padding: Size = 0, region_size: Int = 8192) -> Report {
-  Report {
-    region_size,
-    requested,
-    remembered: GapBytes { padding, chunk_ends: 0 },
-    forgotten: GapBytes { padding: 0, chunk_ends: 0 },
-    bookkeeping: if requested == 0 { 0 } else { 8 },
-    untouched,
-  }
-}
+import ./helpers { padding, report_of }
 
 fn expect_ended(edit arena: Arena, mark: gaparena.Mark) {
   expect arena.roll_back(mark) fails EndedMark {}
@@ -30,8 +19,8 @@ test "a rollback empties an older gap again, and keeps a write to an older block
   arena.bytes(first).copy_from("var")
 
   arena.roll_back(mark)
-  expect arena.gaps() == [Gap { offset: 11, size: 5, cause: :padding }]
-  expect arena.report() == report_of(19, untouched: 8160, padding: 5)
+  expect arena.gaps() == [padding(5, at: 11)]
+  expect arena.report() == report_of(requested: 19, remembered: 5, bookkeeping: 8, untouched: 8160)
   expect arena.bytes(first) == "var" and arena.peak() == 72
   expect arena.store("else").offset == 11
 }
@@ -48,7 +37,7 @@ test "forgotten gaps come back in their order" {
   expect arena.report().forgotten.padding == 6
 
   arena.roll_back(mark)
-  expect arena.report() == report_of(34, untouched: 8144, padding: 6)
+  expect arena.report() == report_of(requested: 34, remembered: 6, bookkeeping: 8, untouched: 8144)
   expect arena.allocate(3).offset == 29
   expect arena.allocate(3).offset == 13
 }
@@ -67,7 +56,7 @@ test "a rollback reopens an abandoned chunk, and makes room for what was refused
 
   arena.roll_back(mark)
   expect arena.chunk_sizes() == [64] and arena.gaps().is_empty()
-  expect arena.report() == report_of(50, untouched: 198, region_size: 256)
+  expect arena.report() == report_of(requested: 50, bookkeeping: 8, untouched: 198)
   expect arena.allocate(150).offset == 72
   expect arena.allocate(6).offset == 58
   expect arena.chunk_sizes() == [64, 158] and arena.peak() == 236
@@ -89,7 +78,7 @@ test "dropping a mark ends the later ones, and leaves the blocks to an earlier o
   expect arena.allocate(10).offset == 38
   for _ in 0..2 {
     arena.roll_back(a)
-    expect arena.chunk_sizes().is_empty() and arena.report() == report_of(0, untouched: 8192)
+    expect arena.chunk_sizes().is_empty() and arena.report() == report_of(untouched: 8192)
     expect arena.peak() == 48
     expect arena.allocate(1).offset == 8
   }
@@ -104,7 +93,7 @@ test "an ended mark is refused, even after a newer one is taken at its depth" {
   kept = arena.store("keep")
   expect_ended(edit arena, b)
   expect kept.offset == 8 and arena.bytes(kept) == "keep"
-  expect arena.report() == report_of(4, untouched: 8180)
+  expect arena.report() == report_of(requested: 4, bookkeeping: 8, untouched: 8180)
 
   arena.release_all()
   expect arena.peak() == 0
@@ -120,7 +109,7 @@ test "an ended mark is refused, however it and the next at its depth were taken"
   expect arena.store("x").offset == 8
   arena.roll_back(ended)
   arena.drop_mark(ended)
-  expect arena.report() == report_of(0, untouched: 8192)
+  expect arena.report() == report_of(untouched: 8192)
   expect_ended(edit arena, ended)
 
   live = if each(true, false) { arena.try_mark() } else { arena.mark() }
@@ -158,7 +147,7 @@ test "an arena with no room at all still takes marks" {
   mark = arena.mark()
   arena.roll_back(mark)
   arena.drop_mark(mark)
-  expect arena.report() == report_of(0, untouched: 0, region_size: 0)
+  expect arena.report() == report_of()
 }
 
 test "another arena's mark is refused, or stands for one of this arena's own" {
@@ -173,7 +162,7 @@ test "another arena's mark is refused, or stands for one of this arena's own" {
   _ = arena.store("lose")
   expect_ended(edit arena, deeper)
   arena.roll_back(foreign)
-  expect arena.report() == report_of(4, untouched: 52, region_size: 64)
+  expect arena.report() == report_of(requested: 4, bookkeeping: 8, untouched: 52)
   expect arena.bytes(kept) == "keep" and arena.store("next") == Block { offset: 12, size: 4 }
 }
 

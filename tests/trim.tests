@@ -1,33 +1,7 @@
 // Trims the newest block, as a parser that reads a stream would.
 
-import gaparena { Arena, Block, Gap, GapBytes, Options, RefusedTrim, Report }
-
-// The report of an arena with one chunk, and no waste but padding.
-fn report_of(
-  requested: Int,
-  untouched: Int,
-  remembered: Size = 0,
-  forgotten: Size = 0,
-  region_size: Int = 8192,
-) -> Report {
-  Report {
-    region_size,
-    requested,
-    remembered: GapBytes { padding: remembered, chunk_ends: 0 },
-    forgotten: GapBytes { padding: forgotten, chunk_ends: 0 },
-    bookkeeping: 8,
-    untouched,
-  }
-}
-
-fn padding(size: Size, at: Size) -> Gap { Gap { offset: at, size, cause: :padding } }
-
-// Asks for a block, and expects it at this offset.
-fn ask(edit arena: Arena, size: Size, at: Size, alignment: Int = 1) -> Block {
-  block = arena.allocate(size, alignment)
-  expect block == Block { offset: at, size }
-  block
-}
+import gaparena { Arena, Block, Gap, Options, RefusedTrim }
+import ./helpers { ask, padding, report_of }
 
 test "a tail in the open chunk rejoins its free space" {
   var arena = Arena(8192)
@@ -35,7 +9,8 @@ test "a tail in the open chunk rejoins its free space" {
   arena.bytes(block)[..5].copy_from("width")
   word = arena.trim(block, 5)
   expect word == Block { offset: 8, size: 5 } and arena.bytes(word) == "width"
-  expect arena.gaps().is_empty() and arena.report() == report_of(5, untouched: 8179)
+  expect arena.gaps().is_empty()
+    and arena.report() == report_of(requested: 5, bookkeeping: 8, untouched: 8179)
   expect arena.store("if").offset == 13 and arena.peak() == 264
 }
 
@@ -46,7 +21,7 @@ test "a tail in a gap becomes a gap" {
   block = ask(edit arena, 40, at: 9)
   _ = arena.trim(block, 10)
   expect arena.gaps() == [padding(15, at: 49), padding(30, at: 19)]
-  expect arena.report() == report_of(19, untouched: 8120, remembered: 45)
+  expect arena.report() == report_of(requested: 19, remembered: 45, bookkeeping: 8, untouched: 8120)
   _ = ask(edit arena, 20, at: 19)
 }
 
@@ -56,7 +31,7 @@ test "a block's own chunk shrinks with each trim, and the next chunk starts at i
   arena.bytes(block)[..5].copy_from("width")
   shorter = arena.trim(block, 1500)
   expect arena.chunk_sizes() == [1508] and arena.gaps().is_empty()
-  expect arena.report() == report_of(1500, untouched: 6684)
+  expect arena.report() == report_of(requested: 1500, bookkeeping: 8, untouched: 6684)
 
   shortest = arena.trim(shorter, 1000)
   _ = ask(edit arena, 400, at: 1016, alignment: 8)
@@ -73,14 +48,14 @@ test "the open chunk stays open when a block's own chunk shrinks" {
   for (size, at) in [(2, 11), (4083, 13), (2000, 4117)] { _ = ask(edit arena, size, at) }
 
   expect arena.chunk_sizes() == [4096, 13, 2008]
-  expect arena.report() == Report { ..report_of(6093, untouched: 2075), bookkeeping: 24 }
+  expect arena.report() == report_of(requested: 6093, bookkeeping: 24, untouched: 2075)
 }
 
 test "a block's own chunk can shrink to just its header" {
   var arena = Arena(8192)
   block = ask(edit arena, 2000, at: 8)
   expect arena.trim(block, 0) == Block { offset: 8, size: 0 }
-  expect arena.chunk_sizes() == [8] and arena.report() == report_of(0, untouched: 8184)
+  expect arena.chunk_sizes() == [8] and arena.report() == report_of(bookkeeping: 8, untouched: 8184)
   _ = ask(edit arena, 1, at: 16)
   expect arena.chunk_sizes() == [8, 4096]
 }
@@ -94,7 +69,7 @@ test "a block in the padding of another's own chunk doesn't shrink it, even from
   block = ask(edit arena, 56, at: 8)
   _ = arena.trim(block, 6)
   expect arena.chunk_sizes() == [64] and arena.gaps() == [padding(50, at: 14)]
-  expect arena.report() == report_of(6, untouched: 8128, remembered: 50)
+  expect arena.report() == report_of(requested: 6, remembered: 50, bookkeeping: 8, untouched: 8128)
 }
 
 test "a block's own chunk can shrink after a rollback, once the mark has ended" {
@@ -142,10 +117,7 @@ test "each large reservation costs only a header and what's kept" {
   words = fill_with_words(edit arena, 1024)
   expect words == List.filled_by(65_472, i => Block { offset: 8 + 16 * i, size: 8 })
   expect arena.chunk_sizes() == List.filled(65_472, 16) and arena.peak() == 1_048_568
-  expect arena.report() == Report {
-    ..report_of(523_776, untouched: 1024, region_size: 1_048_576),
-    bookkeeping: 523_776,
-  }
+  expect arena.report() == report_of(requested: 523_776, bookkeeping: 523_776, untouched: 1024)
 }
 
 test "a word that's reserved and trimmed fills less padding than one of a known size" {
@@ -167,7 +139,8 @@ test "a full catalog forgets a small tail" {
   block = ask(edit arena, 20, at: 9)
   _ = arena.trim(block, 16)
   expect arena.gaps() == [padding(35, at: 29)]
-  expect arena.report() == report_of(25, untouched: 8120, remembered: 35, forgotten: 4)
+  expect arena.report()
+    == report_of(requested: 25, remembered: 35, forgotten: 4, bookkeeping: 8, untouched: 8120)
 }
 
 test "only the newest block can be trimmed, and to no more than its size" {
@@ -194,7 +167,7 @@ test "a trim makes room in a full region" {
   expect arena.allocate(1) fails gaparena.OutOfSpace { .. }
   _ = arena.trim(block, 2)
   _ = ask(edit arena, 50, at: 14)
-  expect arena.report() == report_of(56, untouched: 0, region_size: 64)
+  expect arena.report() == report_of(requested: 56, bookkeeping: 8)
 }
 
 test "a size over 2^56 is only refused" {
@@ -209,7 +182,8 @@ test "a new arena has no newest block, and an empty block is the newest like any
   word = arena.store("width")
   empty = arena.allocate(0)
   expect arena.trim(word, 2) fails :not_newest
-  expect arena.trim(empty, 0) == empty and arena.report() == report_of(5, untouched: 8179)
+  expect arena.trim(empty, 0) == empty
+    and arena.report() == report_of(requested: 5, bookkeeping: 8, untouched: 8179)
 }
 
 test "a tail in a chunk's end counts as padding" {
@@ -239,7 +213,8 @@ test "a block that's older than a live mark stays whole until the mark ends" {
   arena.roll_back(mark)
   expect arena.trim(attempt, 2) fails :not_newest
   expect arena.trim(block, 2) fails :older_than_mark
-  expect arena.bytes(block) == "width" and arena.report() == report_of(5, untouched: 8179)
+  expect arena.bytes(block) == "width"
+    and arena.report() == report_of(requested: 5, bookkeeping: 8, untouched: 8179)
 
   arena.drop_mark(mark)
   expect arena.trim(block, 2) == Block { offset: 8, size: 2 }
@@ -257,7 +232,8 @@ test "a block that's newer than every live mark can be trimmed, and then rolled 
   expect arena.trim(shorter, 0) == Block { offset: 11, size: 0 }
 
   arena.roll_back(outer)
-  expect arena.report() == report_of(3, untouched: 8181) and arena.peak() == 267
+  expect arena.report() == report_of(requested: 3, bookkeeping: 8, untouched: 8181)
+    and arena.peak() == 267
 }
 
 test "a block in a gap that ends at the free space rejoins it, and a rollback undoes that" {
@@ -268,11 +244,12 @@ test "a block in a gap that ends at the free space rejoins it, and a rollback un
   mark = arena.mark()
   block = ask(edit arena, 55, at: 9)
   _ = arena.trim(block, 1)
-  expect arena.gaps().is_empty() and arena.report() == report_of(2, untouched: 8182)
+  expect arena.gaps().is_empty()
+    and arena.report() == report_of(requested: 2, bookkeeping: 8, untouched: 8182)
 
   arena.roll_back(mark)
   expect arena.gaps() == [padding(55, at: 9)] and arena.peak() == 72
-  expect arena.report() == report_of(1, untouched: 8128, remembered: 55)
+  expect arena.report() == report_of(requested: 1, remembered: 55, bookkeeping: 8, untouched: 8128)
 }
 
 expect RefusedTrim.all.map(refusal => "{refusal}") == [
