@@ -2,14 +2,9 @@
 // touched, so this needs little memory.
 
 import gaparena { Arena, Block, Gap, GapBytes, Options, Report }
+import ./checks { check }
 
 const gib = 1 << 30
-
-data Broken { rule: Text }
-
-fn check(holds: Bool, rule: Str) {
-  if not holds { fail Broken { rule } }
-}
 
 fn place_blocks_past_4_gib() {
   var arena = Arena(5 * gib)

@@ -2,12 +2,7 @@
 
 import gaparena { Arena, Block }
 import random
-
-data Broken { rule: Text }
-
-fn check(holds: Bool, rule: Str) {
-  if not holds { fail Broken { rule } }
-}
+import ./checks { check }
 
 // Stores strings and records until the region is full, each filled with its own number.
 fn fill(edit arena: Arena) -> List<Block> {

@@ -1,12 +1,7 @@
 // Takes more marks than the generated tests do, one after another and nested.
 
 import gaparena { Arena, Mark, Options }
-
-data Broken { rule: Text }
-
-fn check(holds: Bool, rule: Str) {
-  if not holds { fail Broken { rule } }
-}
+import ./checks { check }
 
 fn make_a_million_attempts() {
   var arena = Arena(4096)

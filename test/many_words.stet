@@ -2,12 +2,7 @@
 
 import gaparena { Arena, Block, GapBytes, Report }
 import random
-
-data Broken { rule: Text }
-
-fn check(holds: Bool, rule: Str) {
-  if not holds { fail Broken { rule } }
-}
+import ./checks { check }
 
 fn trim_equal_words() {
   var arena = Arena(2_097_152)
