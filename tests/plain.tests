@@ -1,7 +1,7 @@
 // Compares the arena with a slow and plain one, which calls none of its code.
 
 import gaparena { Arena, Block, Cause, EndedMark, Gap, GapBytes, Mark, Options, Report }
-import ./workloads { Step, Workload, long_workload, random_workload, with_marks, with_trims }
+import ./workloads { Mix, Step, Workload, long_workload, random_workload }
 
 type PlainArena {
   region_size: Int,
@@ -165,28 +165,12 @@ fn expect_agreement(workload: Workload) {
 }
 
 test "the arena agrees with the plain one after every step" (seed: u64) {
-  expect_agreement(random_workload(seed))
+  // A test this slow is given few seeds, so each stands for twenty.
+  expect_agreement(random_workload(seed *% 20 +% u64(each(0..20)), each(Mix.all)))
 }
 
 test "they agree on long runs with the default options" (seed: u64) {
-  expect_agreement(long_workload(seed))
-}
-
-test "they agree when marks are taken, rolled back to and dropped" (seed: u64) {
-  expect_agreement(with_marks(random_workload(seed), seed))
-}
-
-test "they agree on long runs with marks" (seed: u64) {
-  expect_agreement(with_marks(long_workload(seed), seed))
-}
-
-test "they agree when blocks are trimmed, with marks and without" (seed: u64) {
-  expect_agreement(with_trims(random_workload(seed), seed))
-  expect_agreement(with_trims(with_marks(random_workload(seed), seed), seed))
-}
-
-test "they agree on long runs with marks and trims" (seed: u64) {
-  expect_agreement(with_trims(with_marks(long_workload(seed), seed), seed))
+  expect_agreement(long_workload(seed, each(Mix.all)))
 }
 
 test "they agree on tiny regions and chunks" {

@@ -1,7 +1,7 @@
 // Looks for harm to a caller, without knowing where the arena means to put a block.
 
 import gaparena { Arena, Block, Mark, chunk_header_size }
-import ./workloads { Step, Workload, random_workload, with_marks, with_trims }
+import ./workloads { Mix, Step, Workload, random_workload }
 
 // Says whether the blocks, the remembered gaps and the headers are apart and inside the region.
 fn nothing_overlaps(arena: Arena, blocks: [Block], region_size: Int) -> Bool {
@@ -50,13 +50,8 @@ fn manage(edit arena: Arena, edit marks: List<Taken>, edit blocks: List<Block>, 
   }
 }
 
-fn plain_and_mixed_runs(seed: u64) -> List<Workload> {
-  runs = [random_workload(seed), with_marks(random_workload(seed), seed)]
-  runs.flat_map(run => [run, with_trims(run, seed)])
-}
-
 test "blocks are aligned and apart, and keep their bytes" (seed: u64) {
-  for workload in plain_and_mixed_runs(seed) { expect_blocks_unharmed(workload) }
+  expect_blocks_unharmed(random_workload(seed, each(Mix.all)))
 }
 
 fn expect_blocks_unharmed(workload: Workload) {
@@ -80,7 +75,7 @@ fn expect_blocks_unharmed(workload: Workload) {
 }
 
 test "the report adds up, the catalog stays bounded and a refusal changes nothing" (seed: u64) {
-  for workload in plain_and_mixed_runs(seed) { expect_sound_reports(workload) }
+  expect_sound_reports(random_workload(seed, each(Mix.all)))
 }
 
 fn expect_sound_reports(workload: Workload) {
@@ -110,8 +105,7 @@ fn expect_sound_reports(workload: Workload) {
 }
 
 test "a trim gives back to untouched space what was cut from it, and makes no gap" (seed: u64) {
-  expect_tails_returned(with_trims(random_workload(seed), seed))
-  expect_tails_returned(with_trims(with_marks(random_workload(seed), seed), seed))
+  expect_tails_returned(random_workload(seed, each(Mix.all.filter(mix => mix.has_trims))))
 }
 
 fn expect_tails_returned(workload: Workload) {
@@ -158,7 +152,7 @@ fn answers_in(region_size: Size, workload: Workload) -> (List<Block?>, Size) {
 }
 
 test "a region as large as the peak gives the same blocks, and a smaller one doesn't" (seed: u64) {
-  for workload in plain_and_mixed_runs(seed) { expect_peak_is_smallest_region(workload) }
+  expect_peak_is_smallest_region(random_workload(seed, each(Mix.all)))
 }
 
 fn expect_peak_is_smallest_region(whole: Workload) {

@@ -15,9 +15,17 @@ pub type Step =
 
 pub data Workload { region_size: Int, options: Options, steps: List<Step> }
 
+// What's mixed into a run of requests. Each test of random runs tries every row.
+pub table Mix   | has_marks: Bool | has_trims: Bool {
+  requests_only | false           | false
+  marks         | true            | false
+  trims         | false           | true
+  everything    | true            | true
+}
+
 // Sizes and alignments come at several scales, so that runs fill the catalog, mix small gaps with
 // large ones and run out of space.
-pub fn random_workload(seed: u64) -> Workload {
+pub fn random_workload(seed: u64, mix: Mix) -> Workload {
   var rng = random.new(seed), steps = List<Step>()
   size_bits = rng.between(2, 10)
   alignment_bits = rng.between(0, 9)
@@ -32,12 +40,13 @@ pub fn random_workload(seed: u64) -> Workload {
     max_gaps: u8(rng.below(1 << rng.between(1, 8))),
   }
 
-  Workload { region_size: rng.below(1 << rng.between(7, 14)), options, steps }
+  region_size = rng.below(1 << rng.between(7, 14))
+  mixed(Workload { region_size, options, steps }, mix, seed)
 }
 
 // A run that's long enough to fill dozens of chunks of the default size, and sometimes the region.
 // Most blocks are small, but some leave long chunk ends, and some are near a quarter of a chunk.
-pub fn long_workload(seed: u64) -> Workload {
+pub fn long_workload(seed: u64, mix: Mix) -> Workload {
   var rng = random.new(seed), steps = List<Step>()
   release_at = rng.below(6000)
   for at in 0..3000 {
@@ -46,11 +55,19 @@ pub fn long_workload(seed: u64) -> Workload {
     steps.push(if at == release_at { :release_all } else { :allocate(size, alignment) })
   }
 
-  Workload { region_size: rng.between(200_000, 300_000), options: Options {}, steps }
+  region_size = rng.between(200_000, 300_000)
+  mixed(Workload { region_size, options: Options {}, steps }, mix, seed)
+}
+
+fn mixed(take requests: Workload, mix: Mix, seed: u64) -> Workload {
+  var workload = requests
+  if mix.has_marks { workload = with_marks(workload, seed) }
+  if mix.has_trims { workload = with_trims(workload, seed) }
+  workload
 }
 
 // Mixes marks into a run. Most rollbacks and drops are of a live mark, and the rest are of any.
-pub fn with_marks(workload: Workload, seed: u64) -> Workload {
+fn with_marks(workload: Workload, seed: u64) -> Workload {
   var rng = random.new(~seed), steps = List<Step>(), live = List<Int>(), taken = 0
   rate = 1.0 / F64(rng.between(2, 20))
   for step in workload.steps {
@@ -77,7 +94,7 @@ pub fn with_marks(workload: Workload, seed: u64) -> Workload {
 
 // Mixes trims into a run. Most are of the newest block, and to about the last size that was asked
 // for or less.
-pub fn with_trims(workload: Workload, seed: u64) -> Workload {
+fn with_trims(workload: Workload, seed: u64) -> Workload {
   var rng = random.new(seed +% 1), steps = List<Step>(), size = 0
   rate = 1.0 / F64(rng.between(2, 6))
   for step in workload.steps {
