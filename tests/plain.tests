@@ -1,7 +1,7 @@
 // Compares the arena with a slow and plain one, which calls none of its code.
 
 import gaparena { Arena, Block, Cause, EndedMark, Gap, GapBytes, Mark, Options, Report }
-import ./workloads { Mix, Step, Workload, long_workload, random_workload }
+import ./workloads { Step, Workload, each_long_workload, each_random_workload }
 
 type PlainArena {
   region_size: Int,
@@ -165,12 +165,11 @@ fn expect_agreement(workload: Workload) {
 }
 
 test "the arena agrees with the plain one after every step" (seed: u64) {
-  // A test this slow is given few seeds, so each stands for twenty.
-  expect_agreement(random_workload(seed *% 20 +% u64(each(0..20)), each(Mix.all)))
+  expect_agreement(each_random_workload(seed))
 }
 
 test "they agree on long runs with the default options" (seed: u64) {
-  expect_agreement(long_workload(seed, each(Mix.all)))
+  expect_agreement(each_long_workload(seed))
 }
 
 test "they agree on tiny regions and chunks" {

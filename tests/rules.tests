@@ -1,7 +1,71 @@
 // Looks for harm to a caller, without knowing where the arena means to put a block.
 
-import gaparena { Arena, Block, Mark, chunk_header_size }
-import ./workloads { Mix, Step, Workload, random_workload }
+import gaparena { Arena, Block, Gap, Mark, Report, chunk_header_size }
+import ./workloads { Step, Workload, each_random_workload }
+
+// An arena, with the blocks that its caller may still use and all the marks that it has taken.
+type Caller { arena: Arena, blocks: List<Block> = [], marks: List<Taken> = [] }
+
+// A mark, and the blocks that its taker had then.
+data Taken { mark: Mark, blocks: List<Block> }
+
+// The caller fills each block with a byte that tells it from the others.
+fn filling_for(index: Int) -> u8 { u8(index + 1) }
+
+// Fails if the arena refuses the step.
+fn Caller.take_step(edit self, step: Step) {
+  match step {
+    :allocate(size, alignment) => @request(size, alignment)
+    :release_all => {
+      @arena.release_all()
+      @blocks.clear()
+    }
+    :mark => @marks.push(Taken { mark: @arena.mark(), blocks: @blocks })
+    :roll_back(number) => {
+      @arena.roll_back(@marks[number].mark)
+      @blocks = copy @marks[number].blocks
+    }
+    :drop_mark(number) => @arena.drop_mark(@marks[number].mark)
+    :trim(newer_count, size) => {
+      trimmed = @arena.trim(workloads.block_to_trim(@blocks, newer_count), size)
+      @blocks[@blocks.size - 1] = trimmed
+    }
+  }
+}
+
+// Takes turns between the two ways to get a block.
+fn Caller.request(edit self, size: Int, alignment: Int) {
+  filling = filling_for(@blocks.size)
+  if @blocks.size % 2 == 0 {
+    @blocks.push(@arena.store(List.filled(size, filling), alignment))
+  } else {
+    block = @arena.allocate(size, alignment)
+    @arena.bytes(block).fill(filling)
+    @blocks.push(block)
+  }
+}
+
+// What a caller can see between steps.
+data View { report: Report, gaps: List<Gap>, peak: Size, newest: Block? }
+
+fn Caller.view(self) -> View {
+  View { report: @arena.report(), gaps: @arena.gaps(), peak: @arena.peak(), newest: @blocks.last() }
+}
+
+data Turn { step: Step, is_refused: Bool, before: View, after: View }
+
+// Takes a workload's steps in a new arena, and lets the test look after each.
+fn walk(workload: Workload, look: fn(Caller, Turn)) {
+  var caller = Caller { arena: Arena(workload.region_size, workload.options) }
+  var before = caller.view()
+  for step in workload.steps {
+    var is_refused = false
+    caller.take_step(step) catch _ { is_refused = true }
+    turn = Turn { step, is_refused, before, after: caller.view() }
+    look(caller, turn)
+    before = take turn.after
+  }
+}
 
 // Says whether the blocks, the remembered gaps and the headers are apart and inside the region.
 fn nothing_overlaps(arena: Arena, blocks: [Block], region_size: Int) -> Bool {
@@ -21,76 +85,25 @@ fn nothing_overlaps(arena: Arena, blocks: [Block], region_size: Int) -> Bool {
   end <= region_size
 }
 
-// A mark, and the blocks that its taker had then.
-data Taken { mark: Mark, blocks: List<Block> }
-
-// Takes any step but a request, and leaves the caller with the blocks that it may still use.
-fn manage(edit arena: Arena, edit marks: List<Taken>, edit blocks: List<Block>, step: Step) {
-  match step {
-    :allocate(_, _) => panic("a request is left to the test")
-    :release_all => {
-      arena.release_all()
-      blocks.clear()
-    }
-    :mark => marks.push(Taken { mark: arena.mark(), blocks })
-    :roll_back(number) => {
-      arena.roll_back(marks[number].mark) catch _ { return }
-      blocks = copy marks[number].blocks
-    }
-    :drop_mark(number) => arena.drop_mark(marks[number].mark) catch _ {}
-    :trim(newer_count, size) => {
-      before = (arena.report(), arena.gaps(), arena.peak())
-      trimmed = arena.trim(workloads.block_to_trim(blocks, newer_count), size) catch _ {
-        expect (arena.report(), arena.gaps(), arena.peak()) == before
-        return
-      }
-
-      blocks[blocks.size - 1] = trimmed
-    }
-  }
-}
-
 test "blocks are aligned and apart, and keep their bytes" (seed: u64) {
-  expect_blocks_unharmed(random_workload(seed, each(Mix.all)))
-}
-
-fn expect_blocks_unharmed(workload: Workload) {
-  var arena = Arena(workload.region_size, workload.options)
-  var blocks = List<Block>(), marks = List<Taken>()
-  for step in workload.steps {
-    :allocate(size, alignment) = step else {
-      manage(edit arena, edit marks, edit blocks, step)
-      expect nothing_overlaps(arena, blocks, workload.region_size)
-      for index, block in blocks { expect arena.bytes(block).all(byte => byte == index + 1) }
-      continue
+  workload = each_random_workload(seed)
+  walk(workload, (caller, turn) => {
+    if turn.step is :allocate(size, alignment) and not turn.is_refused {
+      block = caller.blocks[caller.blocks.size - 1]
+      expect block.size == size and block.offset % alignment == 0
     }
 
-    block = arena.store(List.filled(size, u8(blocks.size + 1)), alignment) catch _ { continue }
-    expect block.size == size and block.offset % alignment == 0
-    blocks.push(block)
-    expect nothing_overlaps(arena, blocks, workload.region_size)
-  }
-
-  for index, block in blocks { expect arena.bytes(block).all(byte => byte == index + 1) }
+    expect nothing_overlaps(caller.arena, caller.blocks, workload.region_size)
+    for index, block in caller.blocks {
+      expect caller.arena.bytes(block) == List.filled(block.size, filling_for(index))
+    }
+  })
 }
 
 test "the report adds up, the catalog stays bounded and a refusal changes nothing" (seed: u64) {
-  expect_sound_reports(random_workload(seed, each(Mix.all)))
-}
-
-fn expect_sound_reports(workload: Workload) {
-  var arena = Arena(workload.region_size, workload.options)
-  var blocks = List<Block>(), marks = List<Taken>()
-  for step in workload.steps {
-    before = (arena.report(), arena.gaps())
-    match step {
-      :allocate(size, alignment) => blocks.push(arena.allocate(size, alignment)) catch _ {
-        expect (arena.report(), arena.gaps()) == before
-      }
-      else => manage(edit arena, edit marks, edit blocks, step)
-    }
-
-    report = arena.report()
+  workload = each_random_workload(seed)
+  walk(workload, (_, turn) => {
+    report = turn.after.report
     parts = [
       report.requested,
       report.remembered.total(),
@@ -100,63 +113,45 @@ fn expect_sound_reports(workload: Workload) {
     ]
 
     expect parts.sum() == workload.region_size and parts.all(bytes => bytes >= 0)
-    expect arena.gaps().size <= workload.options.max_gaps
-  }
+    expect turn.after.gaps.size <= workload.options.max_gaps
+    if turn.is_refused { expect turn.after == turn.before }
+  })
 }
 
 test "a trim gives back to untouched space what was cut from it, and makes no gap" (seed: u64) {
-  expect_tails_returned(random_workload(seed, each(Mix.all.filter(mix => mix.has_trims))))
-}
-
-fn expect_tails_returned(workload: Workload) {
-  var arena = Arena(workload.region_size, workload.options)
-  var blocks = List<Block>(), marks = List<Taken>()
-
   // Whether the latest block at each offset was cut from untouched space, and not from a gap.
   var was_untouched = Map<Int, Bool>()
-  for step in workload.steps {
-    (before, gaps) = (arena.report(), arena.gaps())
-    if step is :allocate(size, alignment) {
-      block = arena.allocate(size, alignment) catch _ { continue }
-      blocks.push(block)
-      was_untouched[block.offset] = arena.report().untouched < before.untouched
-      continue
+  walk(each_random_workload(seed), (_, turn) => {
+    (before, after) = (turn.before, turn.after)
+    newest = after.newest else return
+    if turn.step is :allocate(_, _) and not turn.is_refused {
+      was_untouched[newest.offset] = after.report.untouched < before.report.untouched
     }
 
-    newest = blocks.last()
-    manage(edit arena, edit marks, edit blocks, step)
-    if step is :trim(_, _) and newest is some(whole) and was_untouched[whole.offset] {
-      tail = whole.size - blocks[blocks.size - 1].size
-      expect arena.report().untouched == before.untouched + tail
-      expect arena.gaps() == gaps and arena.report().forgotten == before.forgotten
+    if turn.step is :trim(_, _) and before.newest is some(whole) and was_untouched[whole.offset] {
+      expect after.report.untouched == before.report.untouched + (whole.size - newest.size)
+      expect after.gaps == before.gaps and after.report.forgotten == before.report.forgotten
     }
-  }
+  })
 }
 
 // Returns the answer to each request, and the peak.
 fn answers_in(region_size: Size, workload: Workload) -> (List<Block?>, Size) {
-  var arena = Arena(region_size, workload.options)
-  var blocks = List<Block>(), marks = List<Taken>(), answers = List<Block?>()
-  for step in workload.steps {
-    match step {
-      :allocate(size, alignment) => {
-        answer = some(arena.allocate(size, alignment)) catch _ { none }
-        answers.push(answer)
-        if answer is some(block) { blocks.push(block) }
-      }
-      else => manage(edit arena, edit marks, edit blocks, step)
+  var answers = List<Block?>(), peak: Size = 0
+  walk(Workload { ..workload, region_size }, (_, turn) => {
+    if turn.step is :allocate(_, _) {
+      answers.push(if turn.is_refused { none } else { turn.after.newest })
     }
-  }
 
-  (answers, arena.peak())
+    peak = turn.after.peak
+  })
+
+  (answers, peak)
 }
 
 test "a region as large as the peak gives the same blocks, and a smaller one doesn't" (seed: u64) {
-  expect_peak_is_smallest_region(random_workload(seed, each(Mix.all)))
-}
-
-fn expect_peak_is_smallest_region(whole: Workload) {
-  workload = Workload { ..whole, steps: whole.steps.filter(step => step is not :release_all) }
+  var workload = each_random_workload(seed)
+  workload.steps.retain(step => step is not :release_all)
   (answers, peak) = answers_in(workload.region_size, workload)
   expect answers_in(peak, workload) == (answers, peak)
   if peak > 0 { expect answers_in(peak - 1, workload).0 != answers }

@@ -16,16 +16,24 @@ pub type Step =
 pub data Workload { region_size: Int, options: Options, steps: List<Step> }
 
 // What's mixed into a run of requests. Each test of random runs tries every row.
-pub table Mix   | has_marks: Bool | has_trims: Bool {
+table Mix       | has_marks: Bool | has_trims: Bool {
   requests_only | false           | false
   marks         | true            | false
   trims         | false           | true
   everything    | true            | true
 }
 
+// The test that calls this is run for each mix. Stet gives a slow test few seeds, so each of them
+// stands for twenty here.
+pub fn each_random_workload(seed: u64) -> Workload {
+  random_workload(seed *% 20 +% u64(each(0..20)), each(Mix.all))
+}
+
+pub fn each_long_workload(seed: u64) -> Workload { long_workload(seed, each(Mix.all)) }
+
 // Sizes and alignments come at several scales, so that runs fill the catalog, mix small gaps with
 // large ones and run out of space.
-pub fn random_workload(seed: u64, mix: Mix) -> Workload {
+fn random_workload(seed: u64, mix: Mix) -> Workload {
   var rng = random.new(seed), steps = List<Step>()
   size_bits = rng.between(2, 10)
   alignment_bits = rng.between(0, 9)
@@ -46,7 +54,7 @@ pub fn random_workload(seed: u64, mix: Mix) -> Workload {
 
 // A run that's long enough to fill dozens of chunks of the default size, and sometimes the region.
 // Most blocks are small, but some leave long chunk ends, and some are near a quarter of a chunk.
-pub fn long_workload(seed: u64, mix: Mix) -> Workload {
+fn long_workload(seed: u64, mix: Mix) -> Workload {
   var rng = random.new(seed), steps = List<Step>()
   release_at = rng.below(6000)
   for at in 0..3000 {
