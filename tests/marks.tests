@@ -1,4 +1,5 @@
-// Takes marks, rolls back to them and drops them, as a parser would.
+// Takes marks, rolls back to them and drops them, as a parser would. Running out of marks is tested
+// beside marks.stet, since that takes a private field.
 
 import gaparena { Arena, Block, EndedMark, Options }
 import sim

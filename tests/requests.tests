@@ -1,3 +1,7 @@
+// Asks for blocks, reads what became of the region and releases it all, as a parser would.
+
+import gaparena { Arena, Block, Gap, Options, OutOfSpace }
+
 fn small_arena() -> Arena { Arena(1024, Options { chunk_size: 128 }) }
 
 test "blocks follow each other with no headers, and skip to their alignment" {
@@ -162,19 +166,3 @@ test "the report tells each kind of waste apart" {
 }
 
 expect "{OutOfSpace { size: 9, alignment: 4 }}" == "the arena has no room for 9 bytes aligned to 4"
-
-test "try_mark is refused once the serial numbers run out, and ended marks stay ended" {
-  var arena = small_arena()
-  first = arena.try_mark()
-  arena.drop_mark(first)
-  arena.marks.next_serial = Int.max_value() - 1
-  last = arena.try_mark()
-  _ = arena.store("x")
-  expect arena.try_mark() fails OutOfMarks {}
-  arena.roll_back(last)
-  expect arena.report().untouched == 1024
-
-  arena.release_all()
-  expect arena.try_mark() fails OutOfMarks {}
-  expect arena.roll_back(each(first, last)) fails EndedMark {}
-}
