@@ -167,6 +167,24 @@ test "another arena's mark is refused, or stands for one of this arena's own" {
   expect arena.bytes(kept) == "keep" and arena.store("next") == Block { offset: 12, size: 4 }
 }
 
+test "a copy of an arena has its own blocks and marks" {
+  var original = Arena(8192)
+  expect original.store("let").offset == 8
+  mark = original.mark()
+  guess = original.store("guess")
+  expect guess.offset == 11
+  var copied = copy original
+
+  original.roll_back(mark)
+  original.drop_mark(mark)
+  expect original.store("other").offset == 11
+  expect copied.bytes(guess) == "guess"
+
+  copied.roll_back(mark)
+  expect copied.report().requested == 3 and original.report().requested == 8
+  expect_ended(edit original, mark)
+}
+
 type Ending = dropped | rolled_past | released
 
 // Takes three nested marks, each with gaps to save, and ends them.

@@ -1,6 +1,7 @@
 // Asks for blocks, reads what became of the region and releases it all, as a parser would.
 
 import gaparena { Arena, Block, Gap, Options, OutOfSpace }
+import ./helpers { ask, report_of }
 
 fn small_arena() -> Arena { Arena(1024, Options { chunk_size: 128 }) }
 
@@ -73,6 +74,16 @@ test "a block is large if it needs over a quarter of a chunk, with the header an
   expect arena.chunk_sizes() == [chunk]
 }
 
+test "the smallest chunk that blocks share has 36 bytes" {
+  (chunk_size, second_offset, chunks) =
+    each<(Size, Size, List<Size>)>((35, 17, [9, 9]), (36, 9, [36]))
+
+  var arena = Arena(8192, Options { chunk_size })
+  _ = ask(edit arena, 1, at: 8)
+  _ = ask(edit arena, 1, at: second_offset)
+  expect arena.chunk_sizes() == chunks
+}
+
 test "by default, a chunk has 4096 bytes and the catalog holds 16 gaps" {
   var arena = Arena(1 << 20)
   for _ in 0..20 { _ = arena.allocate(1, 16) }
@@ -84,6 +95,17 @@ test "the last chunk takes what's left of the region" {
   expect arena.allocate(12).offset == 8
   expect arena.chunk_sizes() == [20]
   expect arena.allocate(1) fails OutOfSpace { size: 1, alignment: 1 }
+}
+
+test "the last chunk doesn't stretch to avoid a refusal" {
+  var arena = Arena(8192)
+  _ = ask(edit arena, 1, at: 8)
+  expect arena.allocate(4089) fails OutOfSpace { .. }
+  expect arena.report().untouched == 8183
+
+  _ = ask(edit arena, 4088, at: 4104)
+  expect arena.chunk_sizes() == [4096, 4096] and arena.peak() == 8192
+  expect arena.report() == report_of(requested: 4089, bookkeeping: 16, untouched: 4087)
 }
 
 test "a refusal names the size and the alignment that were asked for" {
@@ -128,6 +150,14 @@ test "releasing makes the whole region available again" {
   expect arena.chunk_sizes().is_empty()
   expect arena.allocate(1016).offset == 8
   expect arena.allocate(1) fails OutOfSpace { .. }
+}
+
+test "a release clears no bytes" {
+  var arena = Arena(8192)
+  expect arena.store("password").offset == 8
+  arena.release_all()
+  block = ask(edit arena, 8, at: 8)
+  expect arena.bytes(block) == "password"
 }
 
 test "the peak is the highest end of a block, wherever the newest one went" {

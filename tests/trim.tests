@@ -25,6 +25,19 @@ test "a tail in a gap becomes a gap" {
   _ = ask(edit arena, 20, at: 19)
 }
 
+test "neighboring gaps aren't merged" {
+  var arena = Arena(8192)
+  _ = ask(edit arena, 1, at: 8)
+  _ = ask(edit arena, 8, at: 64, alignment: 64)
+  block = ask(edit arena, 40, at: 9)
+  _ = arena.trim(block, 10)
+  neighbors = [padding(15, at: 49), padding(30, at: 19)]
+  expect arena.gaps() == neighbors
+
+  _ = ask(edit arena, 45, at: 72)
+  expect arena.gaps() == neighbors
+}
+
 test "a block's own chunk shrinks with each trim, and the next chunk starts at its end" {
   var arena = Arena(8192)
   block = ask(edit arena, 2000, at: 8)
@@ -49,6 +62,17 @@ test "the open chunk stays open when a block's own chunk shrinks" {
 
   expect arena.chunk_sizes() == [4096, 13, 2008]
   expect arena.report() == report_of(requested: 6093, bookkeeping: 24, untouched: 2075)
+}
+
+test "a refused request doesn't stop a block's own chunk from shrinking" {
+  var arena = Arena(8192)
+  block = ask(edit arena, 2000, at: 8)
+  expect arena.allocate(7000) fails gaparena.OutOfSpace { .. }
+  _ = arena.trim(block, 5)
+  expect arena.chunk_sizes() == [13]
+
+  _ = ask(edit arena, 7000, at: 21)
+  expect arena.chunk_sizes() == [13, 7008] and arena.peak() == 7021
 }
 
 test "a block's own chunk can shrink to just its header" {
@@ -160,6 +184,17 @@ test "only the newest block can be trimmed, and to no more than its size" {
   expect arena.trim(byte, each(0, 1)) fails :not_newest
 }
 
+test "a refused trim gives the first reason that applies" {
+  var arena = Arena(8192)
+  first = ask(edit arena, 10, at: 8)
+  second = ask(edit arena, 10, at: 18)
+  _ = arena.mark()
+  expect arena.trim(first, 11) fails :not_newest
+  expect arena.trim(second, 11) fails :larger_than_block
+  expect arena.trim(second, 9) fails :older_than_mark
+  expect arena.trim(second, 10) == second
+}
+
 test "a trim makes room in a full region" {
   var arena = Arena(64)
   _ = ask(edit arena, 4, at: 8)
@@ -234,6 +269,22 @@ test "a block that's newer than every live mark can be trimmed, and then rolled 
   arena.roll_back(outer)
   expect arena.report() == report_of(requested: 3, bookkeeping: 8, untouched: 8181)
     and arena.peak() == 267
+}
+
+test "a block that's trimmed to nothing under a mark doesn't hide the next one's age" {
+  var arena = Arena(8192)
+  first = ask(edit arena, 10, at: 8)
+  mark = arena.mark()
+  emptied = ask(edit arena, 100, at: 18)
+  _ = arena.trim(emptied, 0)
+  expect arena.trim(first, 5) fails :not_newest
+  next = ask(edit arena, 20, at: 18)
+  expect arena.trim(next, 4) == Block { offset: 18, size: 4 }
+
+  arena.roll_back(mark)
+  expect arena.trim(first, 5) fails :older_than_mark
+  expect arena.report() == report_of(requested: 10, bookkeeping: 8, untouched: 8174)
+  expect arena.peak() == 118
 }
 
 test "a block in a gap that ends at the free space rejoins it, and a rollback undoes that" {
