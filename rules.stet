@@ -196,23 +196,6 @@ proof fn gaps_lie_below_highest_end(arena: Arena) {
   }
 }
 
-// What each way of placing a block does.
-spec fn Arena.has_added(
-  self,
-  block: Block,
-  size: Int,
-  alignment: Alignment,
-  before: Arena,
-) -> Bool {
-  block.size == size
-    and block.offset % alignment == 0
-    and @blocks() == before.blocks() + [block]
-    and @forgot_only_smallest_since(before)
-    and before.frontier <= @frontier
-    and @layout().highest_end() == max(before.layout().highest_end(), block.offset + block.size)
-    and @region[..before.frontier] == before.region[..before.frontier]
-}
-
 // At any time, no block shares a byte with an earlier one or with a header.
 pub proof fn blocks_are_apart(arena: Arena) {
   claim every at, block in arena.blocks() { arena.is_apart(block, arena.blocks()[..at]) } by {
