@@ -3,7 +3,7 @@
 
 pub module
 
-part given, layout, marks, placement, rules, trim
+part given, layout, lemmas, marks, placement, rules, trim
 
 must only panic explicitly
 must terminate

@@ -1,6 +1,6 @@
-// Where a block and a trimmed tail go, as README.md describes it. `allocate` and `trim` are proved
-// to follow these definitions, so a block's place depends only on a Layout. None of this is
-// compiled.
+// A model of the arena: where a block and a trimmed tail go, as README.md describes it, and what it
+// takes for the result to be sound. `allocate` and `trim` are proved to follow these definitions,
+// so a block's place depends only on a Layout. None of this is compiled.
 
 part of gaparena
 
@@ -118,4 +118,62 @@ spec fn Layout.skipping(self, from: Size, to: Size, cause: Cause) -> Layout {
 
 spec fn Layout.with_block(self, offset: Size, size: Size) -> Layout {
   Layout { ..self, blocks: @blocks + [Block { offset, size }], own_chunk_start: none }
+}
+
+// After the last chunk, this is where the next would start.
+spec fn Layout.chunk_start(self, index: Int) -> Int { @chunk_starts.get(index) else @frontier }
+
+spec fn header_at(start: Size) -> Block { Block { offset: start, size: chunk_header_size } }
+
+// A byte can be in a block, in a header, in a gap or in the free part of the open chunk.
+spec fn Layout.count_uses(self, byte: Int) -> Int {
+  @blocks.count(block => block.covers(byte))
+    + @chunk_starts.count(start => header_at(start).covers(byte))
+    + @contents.gaps_covering(byte)
+    + Int(@cursor <= byte < @limit)
+}
+
+// Each byte of the chunks has exactly one use, and no other byte has any. This holds of an arena
+// now, and of what each of its marks noted.
+spec fn Layout.is_sound(self) -> Bool {
+  header_bytes = chunk_header_size * @chunk_starts.size
+  @cursor <= @limit <= @frontier <= @region_size
+    and @chunk_start(0) == 0
+    and (every i, start in @chunk_starts {
+      start + chunk_header_size <= @chunk_start(i + 1) <= @frontier
+    })
+    and (every byte: Int { @count_uses(byte) == Int(0 <= byte < @frontier) })
+    and (every block in @blocks { block.offset + block.size <= @frontier })
+    and @frontier
+      == @blocks.sum(block => block.size) + @contents.bytes() + header_bytes + (@limit - @cursor)
+    and if @own_chunk_start is some(start) { @ends_with_own_chunk(start) }
+}
+
+// Whether the last chunk starts here, isn't the open one, and ends with its only block, the newest.
+spec fn Layout.ends_with_own_chunk(self, start: Size) -> Bool {
+  newest = @blocks.last() else return false
+  @chunk_starts.last() == start
+    and @limit <= start
+    and start + chunk_header_size <= newest.offset
+    and newest.offset + newest.size == @frontier
+    and every i in 0..@blocks.size - 1 { @blocks[i].offset + @blocks[i].size <= start }
+}
+
+// Whether this has all of an earlier layout's blocks and chunks, and the same region and options.
+// A later block's own chunk is later too, so shrinking it leaves the earlier chunks as they were.
+spec fn Layout.grew_from(self, earlier: Layout) -> Bool {
+  @region_size == earlier.region_size
+    and @chunk_size == earlier.chunk_size
+    and @contents.capacity == earlier.contents.capacity
+    and earlier.blocks.is_prefix_of(@blocks)
+    and earlier.chunk_starts.is_prefix_of(@chunk_starts)
+    and @chunk_start(earlier.chunk_starts.size) == earlier.frontier
+    and if @own_chunk_start is not none {
+      earlier.chunk_starts.size < @chunk_starts.size
+        or (earlier.own_chunk_start is not none and earlier.blocks.size == @blocks.size)
+    }
+}
+
+spec fn Layout.highest_end(self) -> Int {
+  if @limit == @frontier { @cursor } else { @frontier }
 }

@@ -95,64 +95,6 @@ pub spec fn Arena.has_intact_headers(self) -> Bool {
 
 spec fn Arena.chunk_start(self, index: Int) -> Int { @layout().chunk_start(index) }
 
-// After the last chunk, this is where the next would start.
-spec fn Layout.chunk_start(self, index: Int) -> Int { @chunk_starts.get(index) else @frontier }
-
-spec fn header_at(start: Size) -> Block { Block { offset: start, size: chunk_header_size } }
-
-// A byte can be in a block, in a header, in a gap or in the free part of the open chunk.
-spec fn Layout.count_uses(self, byte: Int) -> Int {
-  @blocks.count(block => block.covers(byte))
-    + @chunk_starts.count(start => header_at(start).covers(byte))
-    + @contents.gaps_covering(byte)
-    + Int(@cursor <= byte < @limit)
-}
-
-// Each byte of the chunks has exactly one use, and no other byte has any. This holds of an arena
-// now, and of what each of its marks noted.
-spec fn Layout.is_sound(self) -> Bool {
-  header_bytes = chunk_header_size * @chunk_starts.size
-  @cursor <= @limit <= @frontier <= @region_size
-    and @chunk_start(0) == 0
-    and (every i, start in @chunk_starts {
-      start + chunk_header_size <= @chunk_start(i + 1) <= @frontier
-    })
-    and (every byte: Int { @count_uses(byte) == Int(0 <= byte < @frontier) })
-    and (every block in @blocks { block.offset + block.size <= @frontier })
-    and @frontier
-      == @blocks.sum(block => block.size) + @contents.bytes() + header_bytes + (@limit - @cursor)
-    and if @own_chunk_start is some(start) { @ends_with_own_chunk(start) }
-}
-
-// Whether the last chunk starts here, isn't the open one, and ends with its only block, the newest.
-spec fn Layout.ends_with_own_chunk(self, start: Size) -> Bool {
-  newest = @blocks.last() else return false
-  @chunk_starts.last() == start
-    and @limit <= start
-    and start + chunk_header_size <= newest.offset
-    and newest.offset + newest.size == @frontier
-    and every i in 0..@blocks.size - 1 { @blocks[i].offset + @blocks[i].size <= start }
-}
-
-// Whether this has all of an earlier layout's blocks and chunks, and the same region and options.
-// A later block's own chunk is later too, so shrinking it leaves the earlier chunks as they were.
-spec fn Layout.grew_from(self, earlier: Layout) -> Bool {
-  @region_size == earlier.region_size
-    and @chunk_size == earlier.chunk_size
-    and @contents.capacity == earlier.contents.capacity
-    and earlier.blocks.is_prefix_of(@blocks)
-    and earlier.chunk_starts.is_prefix_of(@chunk_starts)
-    and @chunk_start(earlier.chunk_starts.size) == earlier.frontier
-    and if @own_chunk_start is not none {
-      earlier.chunk_starts.size < @chunk_starts.size
-        or (earlier.own_chunk_start is not none and earlier.blocks.size == @blocks.size)
-    }
-}
-
-spec fn Layout.highest_end(self) -> Int {
-  if @limit == @frontier { @cursor } else { @frontier }
-}
-
 // The layout that a mark noted, or none unless the mark is live.
 pub spec fn Arena.layout_at(self, mark: Mark) -> Layout? {
   snapshot = try @marks.snapshots.get(mark.depth)
@@ -180,41 +122,4 @@ pub spec fn Arena.trim_refusal(self, block: Block, size: Int) -> RefusedTrim? {
   if size > block.size { return :larger_than_block }
   if size < block.size and @is_newest_block_marked() { return :older_than_mark }
   none
-}
-
-// While a mark is live, the arena has every block that it had at the mark.
-pub proof fn marked_blocks_are_kept(arena: Arena, mark: Mark) {
-  claim if arena.layout_at(mark) is some(noted) { noted.blocks.is_prefix_of(arena.blocks()) }
-}
-
-// A gap's last byte has a use, so it's in a chunk, and not in the free part of the open one.
-proof fn gaps_lie_below_highest_end(arena: Arena) {
-  spec end = arena.layout().highest_end()
-
-  claim every gap in arena.remembered_gaps() { gap.offset + gap.size <= end } by {
-    prove arena.layout().count_uses(gap.offset + gap.size - 1) > 0
-  }
-}
-
-// At any time, no block shares a byte with an earlier one or with a header.
-pub proof fn blocks_are_apart(arena: Arena) {
-  claim every at, block in arena.blocks() { arena.is_apart(block, arena.blocks()[..at]) } by {
-    block_is_apart(arena, at)
-  }
-}
-
-// A byte that a block shared would have two uses.
-proof fn block_is_apart(arena: Arena, at: Int) {
-  require 0 <= at < arena.blocks().size
-  claim arena.is_apart(arena.blocks()[at], arena.blocks()[..at])
-
-  block = arena.blocks()[at]
-  prove every i in 0..at { not block.overlaps(arena.blocks()[i]) } by {
-    byte = max(block.offset, arena.blocks()[i].offset)
-    prove arena.layout().count_uses(byte) <= 1
-  }
-
-  prove every start in arena.chunk_starts { not block.overlaps(header_at(start)) } by {
-    prove arena.layout().count_uses(max(block.offset, start)) <= 1
-  }
 }
