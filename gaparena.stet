@@ -10,12 +10,13 @@ must terminate
 
 import ./alignment as alignments { next_aligned, padding_at }
 import ./catalog { Catalog, SavedCatalog, max_size }
+import ./chunks { Chunks }
 import ./contents { Contents }
 import ./gap as gaps
 import ./report
 
 // A chunk starts with its own size, so that the chunks can be listed. Blocks have no headers.
-pub const chunk_header_size = 8
+pub const chunk_header_size = chunks.header_size
 
 // A block's offset in the region is a multiple of its alignment.
 pub type Alignment = alignments.Alignment
@@ -55,16 +56,7 @@ pub type Arena {
   region: List<u8>,
   chunk_size: Size,
   catalog: Catalog,
-
-  // The open chunk is free from cursor up to limit.
-  cursor: Size = 0,
-  limit: Size = 0,
-
-  // Chunks cover the region up to here.
-  frontier: Size = 0,
-
-  header_bytes: Size = 0,
-  chunk_starts: ProofOnly<List<Size>> = proof_only([]),
+  chunks: Chunks = Chunks(),
   given: GivenBlocks = GivenBlocks {},
   marks: Marks = Marks {},
 
@@ -72,8 +64,7 @@ pub type Arena {
   // needn't keep track of the peak.
   earlier_peak: Size = 0,
 }
-  claim @cursor <= @limit <= @frontier <= @region.size
-  claim @header_bytes == chunk_header_size * @chunk_starts.size
+  claim @chunks.frontier <= @region.size
   claim @layout().is_sound()
   claim if @marks.snapshots.last() is some(newest) { @layout().grew_from(newest.layout) }
   claim every snapshot in @marks.snapshots {
@@ -128,7 +119,11 @@ pub fn Arena.allocate(edit self, size: RequestSize, alignment: Alignment = 1) ->
   claim never allocates
   claim never panics
 
-  if size == 0 { return @given.add(0, size) }
+  if size == 0 {
+    @chunks.note_block_elsewhere()
+    return @given.add(0, size)
+  }
+
   if size > max_size { fail OutOfSpace { size, alignment } }
 
   block = @place_in_gap(size, alignment)
@@ -170,7 +165,7 @@ pub fn Arena.store(edit self, bytes: [u8], alignment: Alignment = 1) -> Block fa
 // chunks is caught.
 pub fn Arena.bytes(self, block: Block) -> edit [u8] {
   // The second comparison always holds. It spares a caller from proving that the range is valid.
-  require block.offset + block.size <= @frontier <= @region.size
+  require block.offset + block.size <= @chunks.frontier <= @region.size
 
   @region[block.offset..block.offset + block.size]
 }
@@ -191,7 +186,7 @@ pub fn Arena.report(self) -> Report {
   claim result.requested == @blocks().sum(block => block.size)
   claim is_total_of(result.remembered, @remembered_gaps())
   claim is_total_of(result.forgotten, @forgotten_gaps())
-  claim result.bookkeeping == chunk_header_size * @chunk_starts.size
+  claim result.bookkeeping == chunk_header_size * @chunks.starts.size
 
   Report {
     region_size: @region.size,
@@ -204,18 +199,14 @@ pub fn Arena.report(self) -> Report {
       padding: @catalog.forgotten_bytes(:padding),
       chunk_ends: @catalog.forgotten_bytes(:chunk_end),
     },
-    bookkeeping: @header_bytes,
-    untouched: (@limit - @cursor) + (@region.size - @frontier),
+    bookkeeping: @chunks.header_bytes,
+    untouched: @chunks.untouched(@region.size),
   }
 }
 
 // The highest end of any block given since the last release, even one that was then trimmed or
 // rolled back. That's the smallest region that would have given the same blocks.
-pub fn Arena.peak(self) -> Size {
-  // The last chunk is either the open one, or a block's own, which ends where that block does.
-  highest_end = if @limit == @frontier { @cursor } else { @frontier }
-  max(@earlier_peak, highest_end)
-}
+pub fn Arena.peak(self) -> Size { max(@earlier_peak, @chunks.highest_end()) }
 
 // Lists the remembered gaps in the order that they're tried, which is smallest first.
 pub fn Arena.gaps(self) -> List<Gap> {
@@ -229,32 +220,11 @@ pub fn Arena.gaps(self) -> List<Gap> {
 // Lists the chunks' sizes, including their headers, from the start of the region.
 pub fn Arena.chunk_sizes(self) -> List<Size> {
   claim if @has_intact_headers() {
-    result.size == @chunk_starts.size
-      and every i, size in result { size == @chunk_start(i + 1) - @chunk_start(i) }
+    result.size == @chunks.starts.size
+      and every i, size in result { size == @chunks.start_of(i + 1) - @chunks.start_of(i) }
   }
 
-  var sizes = List<Size>(), start = 0
-  while start < @frontier {
-    decreases @frontier - start
-    invariant if @has_intact_headers() {
-      sizes.size <= @chunk_starts.size
-        and start == @chunk_start(sizes.size)
-        and every i, size in sizes { size == @chunk_start(i + 1) - @chunk_start(i) }
-    }
-
-    size = @chunk_size_at(start) else panic("a stale or made-up block overwrote a chunk's header")
-    sizes.push(size)
-    start += size
-  }
-
-  sizes
-}
-
-// Reads a header. Returns none unless it describes a chunk that has room for that header, and that
-// ends by the end of the last one.
-fn Arena.chunk_size_at(self, start: Int) -> Size? {
-  size = try Size.of(try @region.le64(start))
-  if size >= chunk_header_size and start <= @frontier - size { size } else { none }
+  @chunks.sizes(@region)
 }
 
 // Releases every block without visiting them, ends every mark, and keeps the region for reuse.
@@ -266,11 +236,7 @@ pub fn Arena.release_all(edit self) {
   }
 
   @catalog.clear()
-  @cursor = 0
-  @limit = 0
-  @frontier = 0
-  @header_bytes = 0
-  @chunk_starts = proof_only([])
+  @chunks = Chunks()
   @given = GivenBlocks {}
   @marks.keep_oldest(0)
   @earlier_peak = 0

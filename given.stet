@@ -7,32 +7,27 @@ part of gaparena
 type GivenBlocks {
   total_size: Size = 0,
   newest: Block? = none,
-
-  // Where the newest block's chunk starts, if that block was given a chunk of its own. Its place
-  // doesn't show this, since a block that slipped into such a chunk's padding can end there too.
-  own_chunk_start: Size? = none,
   blocks: ProofOnly<List<Block>> = proof_only([]),
 }
   claim @total_size == @blocks.sum(block => block.size) and @newest == @blocks.last()
 
-inline fn GivenBlocks.add(
-  edit self,
-  offset: Size,
-  size: Size,
-  own_chunk_start: Size? = none,
-) -> Block {
+inline fn GivenBlocks.add(edit self, offset: Size, size: Size) -> Block {
   proved require @total_size + size <= max_size
 
   block = Block { offset, size }
   @total_size += size
   @newest = block
-  @own_chunk_start = own_chunk_start
   @blocks = proof_only(@blocks + [block])
   block
 }
 
 inline fn GivenBlocks.trim_newest(edit self, block: Block, size: Size) -> Block {
   proved require @newest == block and size <= block.size
+  claim every byte: Int {
+    @blocks.count(given => given.covers(byte))
+      == (old @blocks).count(given => given.covers(byte))
+        - Int(block.offset + size <= byte < block.offset + block.size)
+  }
 
   trimmed = Block { ..block, size }
   @total_size -= block.size - size

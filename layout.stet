@@ -20,16 +20,27 @@ pub spec type Layout {
 }
 
 pub spec fn Arena.layout(self) -> Layout {
+  layout_of(@region.size, @chunk_size, @catalog.contents(), @chunks, @given)
+}
+
+// The layout of an arena's parts, whether they're its own or a snapshot's.
+spec fn layout_of(
+  region_size: Size,
+  chunk_size: Size,
+  contents: Contents,
+  chunks: Chunks,
+  given: GivenBlocks,
+) -> Layout {
   Layout {
-    region_size: @region.size,
-    chunk_size: @chunk_size,
-    contents: @catalog.contents(),
-    cursor: @cursor,
-    limit: @limit,
-    frontier: @frontier,
-    chunk_starts: @chunk_starts,
-    blocks: @given.blocks,
-    own_chunk_start: @given.own_chunk_start,
+    region_size,
+    chunk_size,
+    contents,
+    cursor: chunks.cursor,
+    limit: chunks.limit,
+    frontier: chunks.frontier,
+    chunk_starts: chunks.starts,
+    blocks: given.blocks,
+    own_chunk_start: chunks.own_chunk_start,
   }
 }
 

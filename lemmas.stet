@@ -34,7 +34,7 @@ proof fn block_is_apart(arena: Arena, at: Int) {
     prove arena.layout().count_uses(byte) <= 1
   }
 
-  prove every start in arena.chunk_starts { not block.overlaps(header_at(start)) } by {
+  prove every start in arena.chunks.starts { not block.overlaps(header_at(start)) } by {
     prove arena.layout().count_uses(max(block.offset, start)) <= 1
   }
 }

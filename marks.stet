@@ -24,17 +24,12 @@ OutOfMarks is Shown {
 type Snapshot {
   serial: Int,
   catalog: SavedCatalog,
-  cursor: Size,
-  limit: Size,
-  frontier: Size,
-  header_bytes: Size,
+  chunks: Chunks,
   given: GivenBlocks,
   layout: ProofOnly<Layout>,
 }
-  claim @cursor == @layout.cursor and @limit == @layout.limit and @frontier == @layout.frontier
-  claim @catalog.contents == @layout.contents and @given.blocks == @layout.blocks
-  claim @given.own_chunk_start == @layout.own_chunk_start
-  claim @header_bytes == chunk_header_size * @layout.chunk_starts.size
+  claim @layout
+    == layout_of(@layout.region_size, @layout.chunk_size, @catalog.contents, @chunks, @given)
   claim @layout.is_sound()
 
 // A snapshot for each live mark, from the oldest to the newest.
@@ -86,10 +81,7 @@ pub fn Arena.mark(edit self) -> Mark {
   @marks.snapshots.push(Snapshot {
     serial: mark.serial,
     catalog,
-    cursor: @cursor,
-    limit: @limit,
-    frontier: @frontier,
-    header_bytes: @header_bytes,
+    chunks: @chunks,
     given: @given,
     layout: proof_only(@layout()),
   })
@@ -146,12 +138,10 @@ pub fn Arena.roll_back(edit self, mark: Mark) fails EndedMark {
   @marks.keep_oldest(mark.depth + 1)
   snapshot = @marks.snapshots[mark.depth]
   @catalog.restore(snapshot.catalog, @marks.saved_gaps)
-  @cursor = snapshot.cursor
-  @limit = snapshot.limit
-  @frontier = snapshot.frontier
-  @header_bytes = snapshot.header_bytes
-  @chunk_starts = proof_only(snapshot.layout.chunk_starts)
+  @chunks = snapshot.chunks
   @given = snapshot.given
+
+  prove every i in 0..=@chunks.starts.size { @chunks.start_of(i) == (old @chunks).start_of(i) }
 }
 
 // Ends the mark and every later one. The blocks stay.

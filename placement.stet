@@ -14,9 +14,9 @@ spec fn Arena.has_added(
     and block.offset % alignment == 0
     and @blocks() == before.blocks() + [block]
     and @forgot_only_smallest_since(before)
-    and before.frontier <= @frontier
+    and before.chunks.frontier <= @chunks.frontier
     and @layout().highest_end() == max(before.layout().highest_end(), block.offset + block.size)
-    and @region[..before.frontier] == before.region[..before.frontier]
+    and @region[..before.chunks.frontier] == before.region[..before.chunks.frontier]
 }
 
 inline fn Arena.place_in_gap(edit self, size: Size, alignment: Alignment) -> Block? {
@@ -32,6 +32,7 @@ inline fn Arena.place_in_gap(edit self, size: Size, alignment: Alignment) -> Blo
 
   proof gaps_lie_below_highest_end(self)
   offset = try @catalog.fill(size, alignment)
+  @chunks.note_block_elsewhere()
   @given.add(offset, size)
 }
 
@@ -45,13 +46,19 @@ inline fn Arena.place_in_open_chunk(edit self, size: Size, alignment: Alignment)
     identical(self, old self)
   }
 
-  padding = padding_at(@cursor, alignment)
-  offset = @cursor + padding
-  if offset + size > @limit { return none }
+  padding = padding_at(@chunks.cursor, alignment)
+  offset = @chunks.cursor + padding
+  if offset + size > @chunks.limit { return none }
 
-  @catalog.remember(Gap { offset: @cursor, size: padding, cause: :padding })
-  @cursor = offset + size
-  @given.add(offset, size)
+  @catalog.remember(Gap { offset: @chunks.cursor, size: padding, cause: :padding })
+  @chunks.advance(offset + size)
+  block = @given.add(offset, size)
+
+  prove every byte: Int {
+    @layout().count_uses(byte) == (old self).layout().count_uses(byte)
+  }
+
+  block
 }
 
 fn Arena.place_in_new_chunk(edit self, size: Size, alignment: Alignment) -> Block {
@@ -65,36 +72,31 @@ fn Arena.place_in_new_chunk(edit self, size: Size, alignment: Alignment) -> Bloc
     identical(self, old self)
   }
 
-  start = @frontier
+  start = @chunks.frontier
   after_header = start + chunk_header_size
   offset = after_header + padding_at(after_header, alignment)
   end = offset + size
   if end > @region.size { fail OutOfSpace { size, alignment } }
 
-  is_own_chunk = needs_own_chunk(end - start, @chunk_size)
-  if is_own_chunk {
-    @frontier = end
+  if needs_own_chunk(end - start, @chunk_size) {
+    @chunks.add_own(edit @region, end)
   } else {
-    @catalog.remember(Gap { offset: @cursor, size: @limit - @cursor, cause: :chunk_end })
-    @cursor = end
-    @limit = min(start + @chunk_size, @region.size)
-    @frontier = @limit
+    @catalog.remember(Gap {
+      offset: @chunks.cursor,
+      size: @chunks.limit - @chunks.cursor,
+      cause: :chunk_end,
+    })
+
+    @chunks.open(edit @region, block_end: end, end: min(start + @chunk_size, @region.size))
   }
 
   @catalog.remember(Gap { offset: after_header, size: offset - after_header, cause: :padding })
-  @region.store_le64(start, u64(@frontier - start))
-  @header_bytes += chunk_header_size
-  @chunk_starts = proof_only(@chunk_starts + [start])
-  block = @given.add(offset, size, own_chunk_start: if is_own_chunk { start } else { none })
+  block = @given.add(offset, size)
 
   // One at a time, these are much quicker to prove.
   prove every byte: Int {
     @layout().count_uses(byte)
-      == (old self).layout().count_uses(byte) + Int(start <= byte < @frontier)
-  }
-
-  prove every i, chunk in @chunk_starts {
-    chunk + chunk_header_size <= @chunk_start(i + 1) <= @frontier
+      == (old self).layout().count_uses(byte) + Int(start <= byte < @chunks.frontier)
   }
 
   prove (old self).layout().placing_in_new_chunk(size, alignment) == @layout() by {

@@ -17,14 +17,16 @@ pub spec fn Arena.remembered_gaps(self) -> [Gap] { @catalog.contents().remembere
 pub spec fn Arena.forgotten_gaps(self) -> [Gap] { @catalog.contents().forgotten }
 
 // The rest of the open chunk, and everything after the last chunk.
-pub spec fn Arena.untouched(self) -> Int { (@limit - @cursor) + (@region.size - @frontier) }
+pub spec fn Arena.untouched(self) -> Int {
+  (@chunks.limit - @chunks.cursor) + (@region.size - @chunks.frontier)
+}
 
 // Whether the newest block was given a chunk of its own.
 pub spec fn Arena.is_newest_in_own_chunk(self) -> Bool { @layout().own_chunk_start is not none }
 
 // Whether a block ends where the open chunk's free space begins.
 pub spec fn Arena.is_at_free_space(self, block: Block) -> Bool {
-  block.offset + block.size == @cursor
+  block.offset + block.size == @chunks.cursor
 }
 
 pub spec fn is_total_of(bytes: GapBytes, listed: [Gap]) -> Bool {
@@ -37,11 +39,11 @@ pub spec fn Arena.has_gap_for(self, size: Int, alignment: Alignment) -> Bool {
 }
 
 spec fn Arena.fits_open_chunk(self, size: Int, alignment: Alignment) -> Bool {
-  next_aligned(@cursor, alignment) + size <= @limit
+  next_aligned(@chunks.cursor, alignment) + size <= @chunks.limit
 }
 
 spec fn Arena.fits_new_chunk(self, size: Int, alignment: Alignment) -> Bool {
-  next_aligned(@frontier + chunk_header_size, alignment) + size <= @region.size
+  next_aligned(@chunks.frontier + chunk_header_size, alignment) + size <= @region.size
 }
 
 // Whether a block is empty, or fits a remembered gap, the open chunk or a new chunk.
@@ -54,7 +56,7 @@ pub spec fn Arena.has_room(self, size: Int, alignment: Alignment) -> Bool {
 
 // Whether a block would fit after the last chunk, even with the most padding that it could need.
 pub spec fn Arena.has_ample_room(self, size: Int, alignment: Int) -> Bool {
-  @frontier + chunk_header_size + (alignment - 1) + size <= @region.size
+  @chunks.frontier + chunk_header_size + (alignment - 1) + size <= @region.size
 }
 
 // If any remembered gap could hold the block, it's inside one, and no smaller one could hold it.
@@ -85,15 +87,11 @@ pub spec fn Block.overlaps(self, other: Block) -> Bool {
 pub spec fn Arena.is_apart(self, block: Block, others: [Block]) -> Bool {
   block.offset + block.size <= @region.size
     and (every other in others { not block.overlaps(other) })
-    and every start in @chunk_starts { not block.overlaps(header_at(start)) }
+    and every start in @chunks.starts { not block.overlaps(header_at(start)) }
 }
 
 // Whether each header holds its chunk's size. Only a write to a stale or made-up block ends that.
-pub spec fn Arena.has_intact_headers(self) -> Bool {
-  every i, start in @chunk_starts { @region.load_le64(start) == @chunk_start(i + 1) - start }
-}
-
-spec fn Arena.chunk_start(self, index: Int) -> Int { @layout().chunk_start(index) }
+pub spec fn Arena.has_intact_headers(self) -> Bool { @chunks.has_intact_headers(@region) }
 
 // The layout that a mark noted, or none unless the mark is live.
 pub spec fn Arena.layout_at(self, mark: Mark) -> Layout? {

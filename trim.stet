@@ -57,16 +57,20 @@ pub fn Arena.trim(edit self, block: Block, size: RequestSize) -> Block fails Ref
 
   @earlier_peak = @peak()
   tail = Gap { offset: block.offset + size, size: block.size - size, cause: :padding }
-  if @given.own_chunk_start is some(start) {
-    @frontier = tail.offset
-    @region.store_le64(start, u64(@frontier - start))
-  } else if block.offset + block.size == @cursor {
-    @cursor = tail.offset
-  } else {
+  if not @chunks.take_back(edit @region, from: tail.offset, to: block.offset + block.size) {
     @catalog.remember(tail)
   }
 
-  @given.trim_newest(block, size)
+  trimmed = @given.trim_newest(block, size)
+
+  // One at a time, these are much quicker to prove.
+  prove every byte: Int {
+    @layout().count_uses(byte) == Int(0 <= byte < @chunks.frontier)
+  }
+
+  prove every kept in @blocks() { kept.offset + kept.size <= @chunks.frontier }
+  prove if @chunks.own_chunk_start is some(start) { @layout().ends_with_own_chunk(start) }
+  trimmed
 }
 
 // Unless the newest block is empty, this says whether it's newer than every live mark.
