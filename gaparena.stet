@@ -100,22 +100,8 @@ pub fn Arena.new(region_size: Size, options: Options = Options {}) -> Arena {
 // a new chunk. It doesn't clear the block's bytes. A refusal changes nothing.
 pub fn Arena.allocate(edit self, size: RequestSize, alignment: Alignment = 1) -> Block
     fails OutOfSpace {
-  claim if succeeds { result.size == size and result.offset % alignment == 0 }
-  claim if fails { identical(self, old self) }
+  claim @has_answered(size, alignment, if succeeds { result } else { none }, old self)
   claim if fails OutOfSpace(refused) { refused == OutOfSpace { size, alignment } }
-  claim @layout() == (old self).layout().allocating(size, alignment)
-  claim succeeds == (old self).has_room(size, alignment)
-  claim if (old self).has_ample_room(size, alignment) { succeeds }
-  claim if succeeds { (old self).is_in_tightest_gap(result, alignment) }
-  claim @forgot_only_smallest_since(old self)
-  claim @blocks() == (old self).blocks() + if succeeds { [result] } else { [] }
-  claim if succeeds { @is_apart(result, (old self).blocks()) }
-  claim every kept in (old self).blocks() { @bytes(kept) == (old self).bytes(kept) }
-  claim if succeeds {
-    @peak() == max((old self).peak(), result.offset + result.size)
-  }
-
-  claim identical(@marks, old @marks)
   claim never allocates
   claim never panics
 
@@ -136,22 +122,9 @@ pub fn Arena.allocate(edit self, size: RequestSize, alignment: Alignment = 1) ->
 
 // Copies bytes or text into a new block.
 pub fn Arena.store(edit self, bytes: [u8], alignment: Alignment = 1) -> Block fails OutOfSpace {
-  claim if succeeds { @bytes(result) == bytes and result.offset % alignment == 0 }
-  claim if fails { identical(self, old self) }
+  claim @has_answered(bytes.size, alignment, if succeeds { result } else { none }, old self)
   claim if fails OutOfSpace(refused) { refused == OutOfSpace { size: bytes.size, alignment } }
-  claim @layout() == (old self).layout().allocating(bytes.size, alignment)
-  claim succeeds == (old self).has_room(bytes.size, alignment)
-  claim if (old self).has_ample_room(bytes.size, alignment) { succeeds }
-  claim if succeeds { (old self).is_in_tightest_gap(result, alignment) }
-  claim @forgot_only_smallest_since(old self)
-  claim @blocks() == (old self).blocks() + if succeeds { [result] } else { [] }
-  claim if succeeds { @is_apart(result, (old self).blocks()) }
-  claim every kept in (old self).blocks() { @bytes(kept) == (old self).bytes(kept) }
-  claim if succeeds {
-    @peak() == max((old self).peak(), result.offset + result.size)
-  }
-
-  claim identical(@marks, old @marks)
+  claim if succeeds { @bytes(result) == bytes }
   claim never allocates
   claim never panics
 

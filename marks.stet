@@ -64,16 +64,7 @@ fn Marks.keep_oldest(edit self, count: Size) {
 // rolled back to, or everything is released. This panics on an arena's 2^63rd mark, so a program
 // that must not panic calls `try_mark`.
 pub fn Arena.mark(edit self) -> Mark {
-  claim @layout_at(result) == @layout() and @has_taken(result) and not (old self).has_taken(result)
-  claim identical(self, Arena { ..old self, marks: @marks })
-  claim @marks_taken() == (old self).marks_taken() + 1
-  claim every other: Mark {
-    other == result or @layout_at(other) == (old self).layout_at(other)
-  }
-
-  claim every other: Mark {
-    if (old self).has_taken(other) { result.is_later_than(other) }
-  }
+  claim @has_marked(result, old self)
 
   mark = Mark { depth: @marks.snapshots.size, serial: @marks.next_serial }
   @marks.next_serial += 1
@@ -92,24 +83,7 @@ pub fn Arena.mark(edit self) -> Mark {
 // Does what `mark` does, but fails where that would panic. A refusal changes nothing.
 pub fn Arena.try_mark(edit self) -> Mark fails OutOfMarks {
   claim succeeds == ((old self).marks_taken() < Int.max_value())
-  claim @marks_taken() == (old self).marks_taken() + Int(succeeds)
-  claim identical(self, if succeeds { Arena { ..old self, marks: @marks } } else { old self })
-  claim if succeeds {
-    @layout_at(result) == @layout() and @has_taken(result) and not (old self).has_taken(result)
-  }
-
-  claim if succeeds {
-    every other: Mark {
-      other == result or @layout_at(other) == (old self).layout_at(other)
-    }
-  }
-
-  claim if succeeds {
-    every other: Mark {
-      if (old self).has_taken(other) { result.is_later_than(other) }
-    }
-  }
-
+  claim if succeeds { @has_marked(result, old self) } else { identical(self, old self) }
   claim never panics
 
   if @marks.next_serial == Int.max_value() { fail OutOfMarks {} }

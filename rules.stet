@@ -34,6 +34,32 @@ pub spec fn is_total_of(bytes: GapBytes, listed: [Gap]) -> Bool {
     and bytes.chunk_ends == gaps.total_size(listed, :chunk_end)
 }
 
+// All that `allocate` and `store` promise of a request. Its answer is a block, or none if it was
+// refused.
+pub spec fn Arena.has_answered(
+  self,
+  size: RequestSize,
+  alignment: Alignment,
+  answer: Block?,
+  before: Arena,
+) -> Bool {
+  (answer is not none) == before.has_room(size, alignment)
+    and @layout() == before.layout().allocating(size, alignment)
+    and if answer is some(block) {
+      block.size == size
+        and block.offset % alignment == 0
+        and before.is_in_tightest_gap(block, alignment)
+        and @forgot_only_smallest_since(before)
+        and @blocks() == before.blocks() + [block]
+        and @is_apart(block, before.blocks())
+        and (every kept in before.blocks() { @bytes(kept) == before.bytes(kept) })
+        and @peak() == max(before.peak(), block.offset + block.size)
+        and identical(@marks, before.marks)
+    } else {
+      identical(self, before)
+    }
+}
+
 pub spec fn Arena.has_gap_for(self, size: Int, alignment: Alignment) -> Bool {
   any gap in @remembered_gaps() { gap.can_hold(size, alignment) }
 }
@@ -52,11 +78,6 @@ pub spec fn Arena.has_room(self, size: Int, alignment: Alignment) -> Bool {
     or @has_gap_for(size, alignment)
     or @fits_open_chunk(size, alignment)
     or @fits_new_chunk(size, alignment)
-}
-
-// Whether a block would fit after the last chunk, even with the most padding that it could need.
-pub spec fn Arena.has_ample_room(self, size: Int, alignment: Int) -> Bool {
-  @chunks.frontier + chunk_header_size + (alignment - 1) + size <= @region.size
 }
 
 // If any remembered gap could hold the block, it's inside one, and no smaller one could hold it.
@@ -109,6 +130,21 @@ pub spec fn Arena.has_taken(self, mark: Mark) -> Bool { mark.serial < @marks.nex
 pub spec fn Arena.has_ended(self, mark: Mark) -> Bool { @has_taken(mark) and not @is_live(mark) }
 
 pub spec fn Mark.is_later_than(self, other: Mark) -> Bool { @serial > other.serial }
+
+// All that `mark` and `try_mark` promise of a mark that they give.
+pub spec fn Arena.has_marked(self, mark: Mark, before: Arena) -> Bool {
+  @layout_at(mark) == @layout()
+    and @has_taken(mark)
+    and not before.has_taken(mark)
+    and identical(self, Arena { ..before, marks: @marks })
+    and @marks_taken() == before.marks_taken() + 1
+    and (every other: Mark {
+      other == mark or @layout_at(other) == before.layout_at(other)
+    })
+    and every other: Mark {
+      if before.has_taken(other) { mark.is_later_than(other) }
+    }
+}
 
 // Whether a live mark was taken after the newest block was given.
 spec fn Arena.is_newest_block_marked(self) -> Bool {
