@@ -3,10 +3,7 @@
 import ./alignment { Alignment, next_aligned, padding_at }
 import ./bins { Bins }
 import ./contents { Contents }
-import ./gap { Cause, Gap, first_fit, total_size }
-
-// The largest Size, which no region is larger than.
-pub const max_size = 1 << 56
+import ./gap { Cause, Gap, first_fit, max_size, total_size }
 
 pub type Catalog { bins: Bins, forgotten: Forgotten = Forgotten {} }
   claim @contents().bytes() <= max_size

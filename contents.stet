@@ -1,7 +1,7 @@
 // What a catalog holds, as plain lists. The catalog is proved to follow these definitions, and
 // their claims say that following them does no harm. None of this is compiled.
 
-import ./gap { Cause, Gap, count_covering, is_smallest_first, total_size, with_gap }
+import ./gap { Cause, Gap, count_covering, is_smallest_first, max_size, total_size, with_gap }
 
 pub spec data Contents { capacity: Int, remembered: List<Gap>, forgotten: List<Gap> }
 
@@ -76,7 +76,7 @@ pub spec fn Contents.filling(self, at: Int, offset: Size, size: Size) -> Content
 
   require 0 <= at < @remembered.size
   require @remembered[at].offset <= offset
-  require offset + size <= @remembered[at].offset + @remembered[at].size <= 1 << 56
+  require offset + size <= @remembered[at].offset + @remembered[at].size <= max_size
   claim result.capacity == @capacity
 
   // The block's bytes leave the catalog, and no others do.

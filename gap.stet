@@ -2,6 +2,9 @@
 
 import ./alignment { Alignment, next_aligned }
 
+// The largest Size. No region is larger, so no gap or block ends past it.
+pub const max_size = 1 << 56
+
 // Why bytes were skipped. What's left of a partly filled gap keeps that gap's cause.
 pub type Cause = padding | chunk_end
 

@@ -9,10 +9,10 @@ must only panic explicitly
 must terminate
 
 import ./alignment as alignments { next_aligned, padding_at }
-import ./catalog { Catalog, SavedCatalog, max_size }
+import ./catalog { Catalog, SavedCatalog }
 import ./chunks { Chunks }
 import ./contents { Contents }
-import ./gap as gaps
+import ./gap as gaps { max_size }
 import ./report
 
 // A chunk starts with its own size, so that the chunks can be listed. Blocks have no headers.

@@ -4,7 +4,8 @@
 
 part of gaparena
 
-// All of an arena but what's written in its region.
+// The part of an arena that decides where its blocks go, and that a rollback restores. It leaves
+// out what's written in the region, the marks and the peak.
 pub spec type Layout {
   region_size: Size,
   chunk_size: Size,

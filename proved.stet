@@ -93,7 +93,8 @@ pub fn trim_then_store_more(
 }
 
 // A block that fits no gap is cut from untouched space, and each trim gives its whole tail back to
-// that space. So reserving plenty wastes nothing, however large the reservation is.
+// that space. Reserving plenty still has a cost, which this leaves out: the reservation may pass
+// over a gap that the trimmed block would have fit, abandon the open chunk or take a header.
 pub fn reserve_then_trim(edit arena: Arena, request: Request, sizes: [RequestSize]) -> Bool {
   proved require not arena.has_gap_for(request.size, request.alignment)
   claim result

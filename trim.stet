@@ -73,8 +73,23 @@ pub fn Arena.trim(edit self, block: Block, size: RequestSize) -> Block fails Ref
   trimmed
 }
 
-// Unless the newest block is empty, this says whether it's newer than every live mark.
+// Says whether the newest block is newer than every live mark, with no count of blocks for each
+// request to keep. A block that's older than a live mark can't be trimmed, so the total is the
+// newest mark's plus the sizes of the blocks given since. A trim may have lowered those sizes, but
+// the newest block isn't empty, so the total is higher exactly when that block is one of them.
 fn Arena.has_given_bytes_since_marks(self) -> Bool {
+  proved require @given.newest is some(newest) and newest.size > 0
+  claim result == not @is_newest_block_marked()
+
   snapshot = @marks.snapshots.last() else return true
+
+  prove every i in 0..@marks.snapshots.size {
+    @marks.snapshots[i].layout.blocks.size <= snapshot.layout.blocks.size
+  }
+
+  prove if snapshot.given.blocks.size == @given.blocks.size {
+    snapshot.given.blocks == @given.blocks
+  }
+
   @given.total_size > snapshot.given.total_size
 }
