@@ -99,9 +99,7 @@ fn Arena.place_in_new_chunk(edit self, size: Size, alignment: Alignment) -> Bloc
       == (old self).layout().count_uses(byte) + Int(start <= byte < @chunks.frontier)
   }
 
-  prove (old self).layout().placing_in_new_chunk(size, alignment) == @layout() by {
-    unfold (old self).layout().placing_in_new_chunk(size, alignment)
-  }
+  prove (old self).layout().placing_in_new_chunk(size, alignment) == @layout()
 
   prove @layout().grew_from((old self).layout())
   block
