@@ -1,12 +1,13 @@
 # gaparena
 
-A bump arena that fills its gaps. A parser that mixes odd-length strings with strictly aligned
-records leaves a plain arena full of padding. This one keeps a small catalog of the padding that it
-skipped and the chunk ends that it abandoned, and slips later requests into them. Blocks have no
-headers, everything is released together or rolled back to a mark, and a report accounts for every
-byte.
+gaparena is a bump arena that fills its gaps. It hands out blocks of bytes from one region, and
+releases them all together. A parser that mixes odd-length strings with strictly aligned records
+leaves a plain arena full of padding. This one keeps a small catalog of the gaps that it skipped,
+and slips later requests into them. Blocks have no headers, and a report accounts for every byte.
 
-Add it to a Stet program with `stet add PATH local/gaparena`, where PATH is this folder.
+## Getting started
+
+Add the package to a Stet program with `stet add PATH local/gaparena`, where PATH is this folder.
 
 ```stet
 import local/gaparena { Arena }
@@ -35,123 +36,28 @@ untouched              1,048,544
 bytes in the region    1,048,576
 ```
 
+A block is only an offset and a size. Use it only with its own arena, and not after it's released,
+rolled back or replaced by a trim, since a stale block can reach another's bytes.
+
 [demo/main.stet](demo/main.stet) is a small parser to start from. Its script takes 640,000 bytes in
-a plain arena, and 390,784 in this one. To run it: `stet build demo/main.stet -o tmp/demo && tmp/demo`.
+a plain arena, and 390,784 in this one. Run it with
+`stet build demo/main.stet -o tmp/demo && tmp/demo`.
 
-## Backtracking
+## Where a block goes
 
-Take a mark before an attempt, and roll back to it if the attempt fails.
+The arena cuts its region into chunks, and advances through one of them, the open chunk. Each chunk
+starts with an 8-byte header, which the report calls bookkeeping. The rest of the open chunk, and
+everything after the last chunk, is untouched space.
 
-```stet
-import local/gaparena { Arena, Block }
+1. A block goes into the smallest remembered gap that can hold it at its alignment. What's left on
+   either side goes back to the catalog.
+2. If no gap can, it goes into the open chunk.
+3. If it doesn't fit there, and it needs more than a quarter of a chunk, counting a header and the
+   padding, it gets a chunk of its own that ends where it does. The open chunk stays open.
+4. Otherwise it opens a new chunk, and the end of the old one becomes a gap.
 
-// Stores each name of a list such as "a, b", and gives up at the first thing that isn't a name.
-fn parse_names(edit arena: Arena, text: Str) -> List<Block>? {
-  var names = List<Block>()
-  for name in text.split_text(", ") {
-    if not name.bytes.all(byte => byte.is_letter()) { return none }
-    names.push(arena.store(name))
-  }
-
-  names
-}
-
-fn main() {
-  var arena = Arena(1 << 20)
-  text = "width, height, 2 + 2"
-
-  mark = arena.mark()
-  names = parse_names(edit arena, text)
-  if names is none { arena.roll_back(mark) }  // Takes back "width" and "height".
-  arena.drop_mark(mark)  // A mark stays live after a rollback, so drop it either way.
-
-  nodes = names else [arena.store("expression")]
-  Console.print("The first node is at {nodes[0].offset}, and the peak is {arena.peak()}.")
-}
-```
-```text
-The first node is at 8, and the peak is 19.
-```
-
-A rollback releases every block given since the mark, even one that slipped into an older gap. The
-gaps, the chunks and the report are again as they were. It doesn't undo writes, so if the attempt
-linked an older block to a newer one, take that link out yourself.
-
-Marks nest to any depth. A mark ends when it's dropped, when an earlier one is dropped or rolled
-back to, or when everything is released. A mark from another arena is either refused, or taken for
-one of this arena's live marks.
-
-### In a program that must not panic
-
-`mark` panics on an arena's 2^63rd mark, so a release rejects it under `must not panic`. Call
-`try_mark` there, which fails with `OutOfMarks` instead. Its marks are like any others.
-
-```stet
-must not panic
-
-import local/gaparena { Arena }
-
-fn main() {
-  var arena = Arena(8192)
-  mark = arena.try_mark() catch refusal {
-    Log.line("can't backtrack: {refusal}")
-    return
-  }
-
-  _ = arena.store("x")
-  arena.roll_back(mark)
-  arena.drop_mark(mark)
-  Console.print("{arena.report().untouched} bytes are untouched.")
-}
-```
-```text
-8192 bytes are untouched.
-```
-
-## Trimming
-
-If you don't know how long a word will be, reserve plenty, and then give back what you didn't use.
-
-```stet
-import local/gaparena { Arena }
-
-fn main() {
-  var arena = Arena(1 << 20)
-  room = arena.allocate(256)
-  var size = 0
-  for byte in "width = 640".bytes {
-    if not byte.is_letter() { break }
-    arena.bytes(room)[size] = byte
-    size += 1
-  }
-
-  word = arena.trim(room, size)  // Use this in place of room from now on.
-  next = arena.store("if")
-  Console.print("\"{arena.bytes(word).utf8_lossy()}\" is followed by a block at {next.offset}.")
-}
-```
-```text
-"width" is followed by a block at 13.
-```
-
-Only the newest block can be trimmed, which is the last that you were given and haven't released or
-rolled back, even an empty one. The trimmed block has the same offset, and is then the newest.
-
-The bytes that you give back are the tail.
-- If the block was given a chunk of its own, that chunk shrinks to end where the trimmed block does.
-  The tail is untouched space again, and the next new chunk starts there. The chunk keeps its 8-byte
-  header and any padding, even if the block is trimmed to nothing.
-- Or else, if the block ended where the open chunk's free space begins, the tail rejoins that space.
-- Or else it becomes a gap, which counts as padding.
-
-A trim clears no bytes, and doesn't lower the peak.
-
-A refused trim changes nothing, and fails with the first `RefusedTrim` that applies:
-- `:not_newest`. The block isn't the newest, or the arena has none.
-- `:larger_than_block`. The size is more than the block's.
-- `:older_than_mark`. The size is less than the block's, and a mark that was taken after the block
-  is still live. A rollback has to bring that block back whole, with its bytes. So trim before you
-  take the mark, or after you drop it.
+All padding becomes a gap too. A full catalog forgets its smallest gap, whose bytes are then lost
+until the next release, or a rollback to before it was forgotten.
 
 ## Calls
 
@@ -171,23 +77,69 @@ A refused trim changes nothing, and fails with the first `RefusedTrim` that appl
 | `report()` | Says where each byte of the region went. Print it, or read its fields. |
 | `gaps()`, `chunk_sizes()` | List the remembered gaps and the chunks. |
 
-Alignment is measured from the start of the region. If you pass a block's bytes to a library in C or
-Rust, their address in memory may be less aligned than their offset.
+## Backtracking
 
-A block is only an offset and a size, so use it only with its own arena, and not after it's
-released, rolled back or replaced by a trim. A stale block can reach another's bytes.
+Take a mark before an attempt, and roll back to it if the attempt fails.
 
-## Where a block goes
+```stet
+import local/gaparena { Arena }
 
-1. Into the smallest remembered gap that can hold it at its alignment. What's left on either side
-   goes back to the catalog.
-2. Or else into the open chunk, if it fits.
-3. Or else into a chunk of its own, if it needs more than a quarter of a chunk, counting that
-   chunk's 8-byte header and the padding. The open chunk stays open.
-4. Or else into a new chunk, and the end of the old one becomes a gap.
+fn main() {
+  var arena = Arena(1 << 20)
+  mark = arena.mark()
+  _ = arena.store("a wrong guess")
+  arena.roll_back(mark)
+  arena.drop_mark(mark)  // A mark stays live after a rollback, so drop it either way.
 
-All padding becomes a gap too. A full catalog forgets its smallest gap, whose bytes are then lost
-until the next release, or a rollback to before it was forgotten.
+  node = arena.store("right")
+  Console.print("The node is at {node.offset}, and the peak is {arena.peak()}.")
+}
+```
+```text
+The node is at 8, and the peak is 21.
+```
+
+A rollback releases every block given since the mark, even one that slipped into an older gap. It
+doesn't undo writes, so if the attempt linked an older block to a newer one, take that link out
+yourself. Marks nest to any depth. A mark ends when it's dropped, when an earlier one is dropped or
+rolled back to, or when everything is released.
+
+A program that says `must not panic` has to take its marks with `try_mark`, since `mark` can panic.
+
+## Trimming
+
+If you don't know how long a word will be, reserve room for it, and give back the tail that you
+didn't use. [Limits](#limits) says what that costs.
+
+```stet
+import local/gaparena { Arena }
+
+fn main() {
+  var arena = Arena(1 << 20)
+  room = arena.allocate(256)
+  arena.bytes(room)[..5].copy_from("width")
+  word = arena.trim(room, 5)  // Use this in place of room from now on.
+  next = arena.store("if")
+  Console.print("\"{arena.bytes(word).utf8_lossy()}\" is followed by a block at {next.offset}.")
+}
+```
+```text
+"width" is followed by a block at 13.
+```
+
+If the block was given a chunk of its own, that chunk shrinks to end where the trimmed block does,
+and the next new chunk starts there. It keeps its header and any padding, and the open chunk stays
+open. Any other tail rejoins the open chunk's free space if it ends where that space begins, and
+otherwise becomes a gap of padding.
+
+Only the newest block can be trimmed. That's the last one that you were given and haven't released
+or rolled back, even if it's empty or already trimmed. A refusal gives the first reason that
+applies:
+- `:not_newest` means that the block isn't the newest, or that the arena has none.
+- `:larger_than_block` means that the size is more than the block's.
+- `:older_than_mark` means that the size is less than the block's, and a mark that was taken after
+  the block is still live. A rollback has to bring that block back whole, so trim before you take
+  the mark, or after you drop it.
 
 ## Limits
 
@@ -201,81 +153,58 @@ until the next release, or a rollback to before it was forgotten.
 - **The whole region is taken when the arena is made,** and if there isn't the memory, the program
   ends, with no failure to catch. So check a size that comes from input against a limit of your
   own, and use `peak()` on real input to see how large a region you need.
+- **Alignment is measured from the start of the region.** If you pass a block's bytes to a library
+  in C or Rust, their address in memory may be less aligned than their offset.
 
 ## Speed
 
-These are for ten million requests on one core of a Xeon server, and the waste is a share of the
-bytes used. To repeat them: `stet build bench/main.stet -o tmp/bench && tmp/bench`.
+On one core of a Xeon server, a mix of short strings and aligned records takes 9 ns a request and
+wastes 0.3% of the bytes used. With no catalog, it takes 5 ns and wastes 8.5%. At worst a request
+looks at every remembered gap, which takes 20 to 40 ns with the default 16, so keep the catalog
+small.
 
-| Requests | No catalog | 4 gaps | 16 gaps |
-|-|-|-|-|
-| Short strings and aligned records | 5 ns, 8.5% waste | 9 ns, 0.7% | 9 ns, 0.3% |
-| 1 to 24 bytes, aligned to 1 to 64 | 5 ns, 43.0% waste | 23 ns, 18.4% | 39 ns, 12.5% |
-| Single bytes aligned to 16, which no gap fits | 3 ns, 93.8% waste | 7 ns, 93.8% | 22 ns, 93.8% |
+A mark saves the remembered gaps, so its cost grows with them, and not with the blocks or chunks.
+With 16 gaps, taking and dropping one takes 35 ns, a rollback takes 55 ns, and each live mark has
+384 bytes of heap beside the region. That memory is kept for later marks, so more attempts take no
+more.
 
-At worst a request looks at every remembered gap, so keep the catalog small.
-
-A mark saves the remembered gaps, so its cost depends on how many there are. These were about the
-same with a thousand blocks and with ten million. To repeat the times:
-`stet build bench/marks.stet -o tmp/marks && tmp/marks`.
-
-| Remembered gaps | Taking and dropping a mark | Rolling back | Memory for each live mark |
-|-|-|-|-|
-| 0 | 7 ns | 7 ns | 112 bytes |
-| 4 | 10 ns | 17 ns | 180 bytes |
-| 16 | 35 ns | 55 ns | 384 bytes |
-| 255 | 800 ns | 850 ns | 4,447 bytes |
-
-A rollback also resets each slot of the catalog, so a large one costs a little even when it's empty.
-The memory is on the heap beside the region. It's kept for later marks until the arena is dropped,
-so taking one only allocates when the live marks need more than they ever have. A hundred million
-attempts took no more memory than a thousand.
+[bench/main.stet](bench/main.stet) and [bench/marks.stet](bench/marks.stet) time other mixes and
+catalogs. Build and run them as you would the demo.
 
 ## What's proved
 
-These hold for every region size, every choice of options and every run of calls, so long as memory
-doesn't run out. The claims are in gaparena.stet, marks.stet and trim.stet, in terms that rules.stet
-and layout.stet define, and those about several calls are in proved.stet.
+These rules hold for every region size, every choice of options and every run of calls, so long as
+memory doesn't run out. Each call's claims are at its top, in terms that rules.stet and layout.stet
+define, and those about several calls are in proved.stet.
 
-- **Size and alignment.** A block has the size that was asked for, and its offset is a multiple of
-  the alignment. `store` leaves the given bytes in it.
-- **No overlap.** A block lies inside the region. Each byte of a chunk is in exactly one block,
-  header, remembered gap, forgotten gap or free part of the open chunk.
-- **Blocks last.** Until a block is released, rolled back or replaced by a trim, `bytes` accepts it,
-  and its bytes aren't changed by `allocate`, by `store`, by `trim`, by the calls for marks or by a
-  write to another block.
-- **Tightest gap first.** If a remembered gap can hold a block that isn't empty, the block goes into
-  the smallest that can. All four steps of [Where a block goes](#where-a-block-goes) are followed
-  exactly.
-- **A bounded catalog.** It never holds more than `max_gaps`. A gap is only forgotten when the
-  catalog is full, and it's no larger than any that's kept.
-- **Refusals.** A request succeeds if it's empty, or fits a remembered gap, the open chunk or a new
-  chunk. Any other is refused, even if the report shows enough untouched bytes in all. A refusal
-  names the request, and changes nothing.
-- **The report.** Its figures are the totals of the blocks, gaps and headers, and with the untouched
-  space they add up to the region's size.
-- **Releasing.** A released arena gives the same blocks, refusals and report as a new one, but
-  its old bytes are still there.
-- **Taking and dropping marks.** Neither changes anything but which marks are live. A live mark is
-  always accepted, and marks end exactly when [Backtracking](#backtracking) says. `try_mark` is only
-  refused once the arena has given 2^63 - 1 marks, and that changes nothing.
-- **Rolling back.** Whatever calls came between, the arena then gives the same blocks, refusals,
-  gaps, chunks and report as if nothing had been asked for since the mark. No byte of the region
-  changes. A block from before the mark is still there, and no later block overlaps it.
-- **Ended marks.** Once a mark has ended, its own arena always refuses it, however it was taken, and
-  that changes nothing.
-- **Trimming.** A trimmed block has the same offset and the size that was asked for. It keeps its
-  bytes up to that size, and no later block overlaps them. The tail goes exactly where
-  [Trimming](#trimming) says, and no byte of the region changes but the header of a chunk that
-  shrinks. Trimming a block that has a chunk of its own, or any other that you've just been given
-  from outside a gap, adds exactly its tail to the untouched space.
-- **Refused trims.** A trim is refused exactly when one of the three reasons in
-  [Trimming](#trimming) applies, and the error is the first that does. A refusal changes nothing,
-  and nor does a trim to the same size.
-- **The peak.** It's 0 in a new or released arena. A block that ends past it raises it to that end,
-  and nothing else changes it.
-- **No panics or endless loops.** Every call ends, and none panics except on the mistakes below, or
-  when `mark` is asked for an arena's 2^63rd, which would take centuries to reach.
+- A block has the size and alignment that were asked for, and `store` leaves the given bytes in it.
+  It lies inside the region, and shares no byte with another block, a header or a gap.
+- Until a block is released, rolled back or replaced by a trim, `bytes` accepts it, and no other
+  call or write to another block changes its bytes.
+- A block that isn't empty goes exactly where [Where a block goes](#where-a-block-goes) says. The
+  catalog never holds more than `max_gaps`, and only forgets a gap when it's full of others that are
+  no smaller.
+- A request succeeds if it's empty, or fits a remembered gap, the open chunk or a new chunk. Any
+  other is refused, even if the report shows enough untouched bytes in all. A refusal names the
+  request, and changes nothing.
+- The report's figures are the totals of the blocks, gaps and headers, and with the untouched space
+  they add up to the region's size.
+- A released arena gives the same blocks, refusals and report as a new one, but its old bytes are
+  still there.
+- Taking or dropping a mark changes nothing but which marks are live, and marks end exactly when
+  [Backtracking](#backtracking) says. An arena always accepts its live marks and refuses its ended
+  ones. `try_mark` is only refused after 2^63 - 1 marks, and neither refusal changes anything.
+- After a rollback, the arena gives the same blocks, refusals, gaps, chunks and report as if nothing
+  had been asked for since the mark. No byte of the region changes, and the older blocks survive.
+- A trim is refused, or gives back its tail, exactly as [Trimming](#trimming) says. The trimmed
+  block keeps its offset and its bytes up to the new size, and no byte of the region changes but the
+  header of a chunk that shrinks. If the block has a chunk of its own, or was just given from
+  outside a gap, the untouched space grows by exactly the tail. A refusal changes nothing, and nor
+  does a trim to the same size.
+- The peak is 0 in a new or released arena. A block that ends past it raises it to that end, and
+  nothing else changes it.
+- Every call ends, and none panics except on the mistakes below, or when `mark` is asked for an
+  arena's 2^63rd, which would take centuries to reach.
 
 The compiler also checks that `allocate`, `store`, `trim`, `roll_back` and `drop_mark` don't use the
 heap.
@@ -293,31 +222,26 @@ The proofs don't say that an arena will catch the wrong block or the wrong mark.
   that you're still using.
 
 `stet add` warns of one `panic`, two unproved guards and three loops that may not end. The `panic`
-is the last mistake below. `stet prove` shows that the loops end, and that no guard fails before the
-2^63rd mark.
+is the one in `chunk_sizes`, below. `stet prove` shows that the loops end, and that no guard fails
+before the 2^63rd mark.
 
-## What's checked at run time
+## Mistakes that panic
 
-These mistakes of a caller panic, as tests/mistakes.tests shows:
-- An alignment that isn't a power of two.
-- A negative size, for a region, a chunk, a request or a trim.
-- A region size or a chunk size over 2^56. A request or a trim that large is only refused.
-- Passing `bytes` a block that lies beyond the chunks, as a stale one may after a trim.
-- Calling `chunk_sizes` after a header was overwritten with a size that no chunk there could have.
+These are checked at run time, as tests/mistakes.tests shows. A call panics if you give it an
+alignment that isn't a power of two, a negative size, or a region or chunk size over 2^56. A request
+or a trim that large is only refused. `bytes` panics on a block that lies beyond the chunks, as a
+stale one may. `chunk_sizes` panics if a header was overwritten with a size that no chunk there
+could have.
 
 ## What's only tested
 
-- The default options and alignment, and that a header takes 8 bytes.
-- A report's `remembered.total()` and `forgotten.total()`.
-- That the peak is the smallest region that would have given the same blocks.
-- That more attempts take no more memory. A mark's time is only measured.
-- How a refused request, trim or mark, an ended mark and a report are printed.
-- That a program that adds the package and must not panic can be released (test/no_panics.sh).
-- The figures in [Limits](#limits), and the demo.
+No proof says that the peak is the smallest region that would have given the same blocks, or that
+more attempts take no more memory, so tests check those. Tests also check the default options and
+alignment, the header's 8 bytes, a report's `remembered.total()` and `forgotten.total()`, how
+reports and failures are printed, the demo, and the figures in [Limits](#limits). A script releases
+a program that must not panic, as a machine that has never proved this package would. The figures in
+[Speed](#speed) are only measured.
 
-The proved rules are tested too. Random runs are compared with a plain arena (tests/plain.tests),
-with small chunks and with the default ones, and checked for harm (tests/rules.tests), with marks
-and trims and without. test/long_script.stet fills 128 MiB with seven million blocks,
-test/huge_region.stet uses blocks and gaps past 4 GiB, test/many_marks.stet makes a million attempts
-and nests 100,000 marks, and test/many_words.stet trims twelve million words, with small
-reservations and large ones.
+The proved rules are tested too. Random runs, with and without marks and trims, are compared with a
+plain arena and checked for harm. The scripts in test/ use millions of blocks and trims, a million
+attempts, 100,000 nested marks, and offsets past 4 GiB.
