@@ -165,7 +165,7 @@ small.
 
 A mark saves the remembered gaps, so its cost grows with them, and not with the blocks or chunks.
 With 16 gaps, taking and dropping one takes 35 ns, a rollback takes 55 ns, and each live mark has
-384 bytes of heap beside the region. That memory is kept for later marks, so more attempts take no
+392 bytes of heap beside the region. That memory is kept for later marks, so more attempts take no
 more.
 
 [bench/main.stet](bench/main.stet) and [bench/marks.stet](bench/marks.stet) time other mixes and
